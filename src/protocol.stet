@@ -1,0 +1,58 @@
+// Parses requests and words replies. README.md describes the protocol.
+import ./notes { Key, Note, Number, Others, Value, Version, VersionId }
+import ./refusal { Refusal }
+
+pub const max_line_size = 2 * notes.max_value_size
+
+pub type Request = prepare(key: Key, version: Version) | fetch(VersionId)
+
+pub fn parse(line: [u8]) -> Request fails Refusal {
+  (command, rest) = line.cut(' ')
+  match command.utf8() else fail Refusal.unknown {
+    "PREPARE" => parse_prepare(required(rest))
+    "FETCH" => :fetch(parse_id(required(rest)))
+    else => fail Refusal.unknown
+  }
+}
+
+fn required(arguments: [u8]?) -> Str { arguments?.utf8() else fail Refusal.bad }
+
+fn parse_prepare(arguments: Str) -> Request {
+  (word, rest) = arguments.cut(' ')
+  Note { key, number, others } = parse_note(word)
+  if number == 0 { fail Refusal.bad }
+  value = Value.of(rest else fail Refusal.bad) else fail Refusal.bad
+  :prepare(key, Version { number, others, value })
+}
+
+// Reads a word such as "header/7@12+boxes/7+dest/7".
+fn parse_note(word: Str) -> Note {
+  (id, rest) = word.cut('+')
+  VersionId { key, number } = parse_id(id)
+  var others: Others = []
+  if rest is some(names) {
+    for name in names.split('+') {
+      if others.size == notes.max_records_per_update - 1 { fail Refusal.bad }
+      others.push(parse_key(name))
+    }
+  }
+
+  Note { key, number, others }
+}
+
+// Reads a word such as "header/7@12".
+fn parse_id(word: Str) -> VersionId {
+  (key, digits) = word.cut('@')
+  number = digits?.parse_digits(10) else fail Refusal.bad
+  VersionId { key: parse_key(key), number }
+}
+
+fn parse_key(word: Str) -> Key { Key.of(word) else fail Refusal.bad }
+
+// The version's note, and then its value.
+pub fn version_reply(key: Key, version: Version) -> Text {
+  var reply = "OK {key}@{version.number}"
+  for other in version.others { reply.add("+{other}") }
+  reply.add(" {version.value}")
+  reply
+}

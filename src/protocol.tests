@@ -1,0 +1,43 @@
+test "a malformed request is refused" {
+  line = each(
+    "PREPARE",
+    "PREPARE a@1",
+    "PREPARE a@1 ",
+    "PREPARE a@0 x",
+    "PREPARE a@1+ x",
+    "PREPARE a@1+b@1 x",
+    "PREPARE a@1 x\ry",
+    "FETCH a",
+    "FETCH a@",
+    "FETCH @1",
+    "FETCH é@1",
+    "FETCH a@-1",
+    "FETCH a@1+b",
+    "FETCH a@1 b@1",
+    "FETCH a@9223372036854775808",
+  )
+  expect parse(line) fails :bad
+}
+
+expect parse("") fails :unknown
+expect parse("fetch a@1") fails :unknown
+expect parse(concat(["PREPARE a@1 ", [0xff]])) fails :bad
+
+test "keys, notes and values may reach their limits, and no further" {
+  expect parse("FETCH {"k".repeat(100)}@9223372036854775807") is :fetch(_)
+  expect parse("FETCH {"k".repeat(101)}@1") fails :bad
+  expect parse("PREPARE a@1{"+b".repeat(99)} x") is :prepare(_, _)
+  expect parse("PREPARE a@1{"+b".repeat(100)} x") fails :bad
+  expect parse("PREPARE a@1 {"x".repeat(1_048_576)}") is :prepare(_, _)
+  expect parse("PREPARE a@1 {"x".repeat(1_048_577)}") fails :bad
+}
+
+test "a version is sent in the form that it's prepared in" (key: Key, version: Version) {
+  sent = version_reply(key, version).trim_prefix("OK ")
+  expect parse("PREPARE {sent}") == :prepare(key, version)
+}
+
+test "no arguments make the parser panic" (arguments: List<u8>) {
+  command = each("PREPARE ", "PREPARE a@1", "FETCH ")
+  _ = parse(concat([command, arguments])) catch _ { return }
+}

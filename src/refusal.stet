@@ -1,0 +1,6 @@
+// Why a request was refused. The client gets "ERR" and the case's name.
+pub type Refusal =
+  | unknown   // There's no such command.
+  | bad       // An argument is missing, malformed or over its limit.
+  | missing   // This shard doesn't hold that version.
+  | conflict  // The record has a different version with that number.

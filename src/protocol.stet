@@ -4,13 +4,19 @@ import ./refusal { Refusal }
 
 pub const max_line_size = 2 * notes.max_value_size
 
-pub type Request = prepare(key: Key, version: Version) | fetch(VersionId)
+pub type Request =
+  | prepare(key: Key, version: Version)
+  | commit(VersionId)
+  | get(Key)
+  | fetch(VersionId)
 
 pub fn parse(line: [u8]) -> Request fails Refusal {
   (command, rest) = line.cut(' ')
   match command.utf8() else fail Refusal.unknown {
     "PREPARE" => parse_prepare(required(rest))
-    "FETCH" => :fetch(parse_id(required(rest)))
+    "COMMIT" => :commit(parse_held_id(required(rest)))
+    "GET" => :get(parse_key(required(rest)))
+    "FETCH" => :fetch(parse_held_id(required(rest)))
     else => fail Refusal.unknown
   }
 }
@@ -47,10 +53,18 @@ fn parse_id(word: Str) -> VersionId {
   VersionId { key: parse_key(key), number }
 }
 
+// The same, where version 0 makes no sense because no shard holds it.
+fn parse_held_id(word: Str) -> VersionId {
+  id = parse_id(word)
+  if id.number == 0 { fail Refusal.bad }
+  id
+}
+
 fn parse_key(word: Str) -> Key { Key.of(word) else fail Refusal.bad }
 
-// The version's note, and then its value.
-pub fn version_reply(key: Key, version: Version) -> Text {
+// The version's note, and then its value. A record with no version has just a note.
+pub fn version_reply(key: Key, found: Version?) -> Text {
+  version = found else return "OK {key}@0"
   var reply = "OK {key}@{version.number}"
   for other in version.others { reply.add("+{other}") }
   reply.add(" {version.value}")

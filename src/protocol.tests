@@ -7,7 +7,11 @@ test "a malformed request is refused" {
     "PREPARE a@1+ x",
     "PREPARE a@1+b@1 x",
     "PREPARE a@1 x\ry",
+    "COMMIT a@0",
+    "GET",
+    "GET a@1",
     "FETCH a",
+    "FETCH a@0",
     "FETCH a@",
     "FETCH @1",
     "FETCH é@1",

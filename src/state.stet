@@ -1,10 +1,17 @@
 // The versions that this shard stores, and the rules that every change to them has to follow.
+//
+// A version starts out prepared. A commit makes it current, unless its record is already newer.
+// Once a newer one is current, it's superseded.
 import server/saved_state
 import server/store
 import ./notes { Key, Number, Version, VersionId }
 import ./refusal { Refusal }
 
-pub type State { prepared: store.Table<(Key, Number), Version> = store.Table() }
+pub type State {
+  prepared: store.Table<(Key, Number), Version> = store.Table(),
+  current: store.Table<Key, Version> = store.Table(),
+  superseded: store.Table<(Key, Number), Version> = store.Table(),
+}
 
 pub State is store.Tables
 
@@ -17,16 +24,86 @@ pub State is saved_state.Stored {
   fn rules(before: State, after: State, edit tx: saved_state.Tx) {
     is_never_edited =
       after.prepared.all_changes(before.prepared, (_, was, now) => was is none or now is none)
-    tx.guard_rule("a prepared version is never edited", is_never_edited)
+    kept_unedited = tx.keeps_rule("a prepared version is never edited", is_never_edited)
+    proved require kept_unedited
+
+    moves_forward = after.current.all_changes(
+      before.current,
+      (_, was, now) => now is some(newer) and newer.number > (was?.number else 0),
+    )
+    kept_forward = tx.keeps_rule("a record only moves forward", moves_forward)
+    proved require kept_forward
   }
 }
 
-pub fn State.fetch(self, id: VersionId) -> Version? { @prepared.get((id.key, id.number)) }
+// ## Reading
 
-// Repeating a prepare changes nothing.
+// Returns the newest version that has been committed.
+pub fn State.first_read(self, key: Key) -> Version? { @current.get(key) }
+
+// Returns the version with that number, at whatever stage it is.
+pub fn State.fetch(self, id: VersionId) -> Version? {
+  if @prepared.get((id.key, id.number)) is some(version) { return version }
+  if @current.get(id.key) is some(version) and version.number == id.number { return version }
+  @superseded.get((id.key, id.number))
+}
+
+// ## Writing
+
+// Repeating a prepare changes nothing, even after its commit.
 pub fn State.prepare(edit self, key: Key, version: Version) fails Refusal {
+  spec id = VersionId { key, number: version.number }
+
+  // A prepared version stays out of first reads, but can be fetched by number.
+  claim every any_key: Key { @first_read(any_key) == (old self).first_read(any_key) }
+  claim if succeeds { @fetch(id) == version }
+
+  // It never replaces another version, and that's the only reason for a refusal.
+  claim fails == ((old self).fetch(id) is some(held) and held != version)
+  claim every other: VersionId { other == id or @fetch(other) == (old self).fetch(other) }
+
   match @fetch(VersionId { key, number: version.number }) {
     none => @prepared.insert((key, version.number), version)
     some(held) => if held != version { fail Refusal.conflict }
   }
+}
+
+// Returns the number that the record is at afterward. A commit succeeds if the record has already
+// reached or passed it, so it's safe to repeat however late.
+pub fn State.commit(edit self, id: VersionId) -> Number fails Refusal {
+  spec was_at = (old self).first_read(id.key)?.number else 0
+
+  // The record moves to this version if it's newer, and otherwise stays as it was.
+  claim succeeds == (id.number <= was_at or (old @prepared).row((id.key, id.number)) is not none)
+  claim if succeeds and id.number > was_at {
+    @first_read(id.key) == (old self).fetch(id) and result == id.number
+  } else {
+    @first_read(id.key) == (old self).first_read(id.key)
+  }
+
+  claim every other: Key {
+    other == id.key or @first_read(other) == (old self).first_read(other)
+  }
+
+  // A commit never takes away a version that a reader could have fetched.
+  claim every other: VersionId { @fetch(other) == (old self).fetch(other) }
+
+  current = @current.get(id.key)
+  current_number = current?.number else 0
+  if id.number == current_number { return current_number }
+  version = @prepared.get((id.key, id.number)) else {
+    if id.number > current_number { fail Refusal.missing }
+    return current_number
+  }
+
+  if version.number != id.number { panic("a version is stored under its own number") }
+  @prepared.remove((id.key, id.number))
+  if id.number < current_number {
+    @superseded.put((id.key, id.number), version)
+    return current_number
+  }
+
+  if current is some(older) { @superseded.put((id.key, older.number), older) }
+  @current.put(id.key, version)
+  id.number
 }

@@ -40,6 +40,15 @@ fn respond(line: [u8]) -> Text {
       database.change(rules.no_caller(), (state, _) => state.prepare(key, version))
       "OK"
     }
+    :commit(id) => {
+      number = database.change(rules.no_caller(), (state, tx) => {
+        tx.allow_when_full()  // An update that every shard has prepared must be able to finish.
+        state.commit(id)
+      })
+
+      "OK {id.key}@{number}"
+    }
+    :get(key) => protocol.version_reply(key, database.state().first_read(key))
     :fetch(id) =>
       protocol.version_reply(id.key, database.state().fetch(id) else fail Refusal.missing)
   }

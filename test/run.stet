@@ -50,11 +50,14 @@ fn confirmed_writes_survive_a_kill() {
   killed = start_shard(0)
   var writer = killed.connect()
   writer.must_get("PREPARE header@1+boxes 40 doses", "OK")
+  writer.must_get("COMMIT header@1", "OK header@1")
+  writer.must_get("PREPARE header@2+boxes 50 doses", "OK")
   _ = exec.stop(killed.process, :kill, 10s)
 
   shard = start_shard(0)
   var reader = shard.connect()
-  reader.must_get("FETCH header@1", "OK header@1+boxes 40 doses")
+  reader.must_get("GET header", "OK header@1+boxes 40 doses")
+  reader.must_get("FETCH header@2", "OK header@2+boxes 50 doses")
   shard.stop()
 }
 

@@ -1,0 +1,27 @@
+// These tests break each rule in `State.rules` on purpose, which the commands never do.
+
+fn version(number: Number) -> Version { Version { number, others: [], value: "v{number}" } }
+
+// Returns whether the rules allow this edit, to a State with a@2 current and a@3 prepared.
+fn is_allowed(make_edit: fn(edit State) fails Refusal) -> Bool {
+  var before = State.new()
+  for number in [2, 3] { before.prepare("a", version(number)) }
+  _ = before.commit(VersionId { key: "a", number: 2 })
+
+  var after = copy before, tx = saved_state.fake_tx("", Moment.epoch())
+  make_edit(edit after)
+  saved_state.run_rules(before, after, edit tx)
+  tx.broken_rule is none
+}
+
+test "a record can only move forward" {
+  expect is_allowed(state => { _ = state.commit(VersionId { key: "a", number: 3 }) })
+  expect not is_allowed(state => state.current.put("a", version(1)))
+  expect not is_allowed(state => state.current.put("a", Version { ..version(2), value: "other" }))
+  expect not is_allowed(state => state.current.remove("a"))
+}
+
+test "a prepared version can't be edited" {
+  expect is_allowed(state => state.prepare("a", version(4)))
+  expect not is_allowed(state => state.prepared.put(("a", 3), Version { ..version(3), value: "x" }))
+}

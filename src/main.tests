@@ -155,6 +155,22 @@ test "whatever fails, confirmed writes are kept, and the writer can finish by re
   })
 }
 
+// ## Checking
+
+test "a reader that catches an update halfway mends it with a prepared version" {
+  with_server(() => {
+    write("boxes@4", "two boxes")
+    expect send("writer", "PREPARE boxes@5+header+dest three boxes") == "OK"
+
+    // The header comes from another shard, where update 5 is already committed.
+    expect get("reader", "boxes") == "OK boxes@4 two boxes"
+    expect send("reader", "CHECK header@5+boxes+dest boxes@4 dest@0") == "OK torn boxes@5 dest@5"
+    expect send("reader", "FETCH boxes@5") == "OK boxes@5+header+dest three boxes"
+    expect send("reader", "CHECK header@5+boxes+dest boxes@5+header+dest dest@5+header+boxes")
+      == "OK whole"
+  })
+}
+
 // ## Connections
 
 test "a bad argument is refused, and a line that isn't a command closes the connection" {

@@ -2,12 +2,16 @@
 import ./notes { Key, Note, Number, Others, Value, Version, VersionId }
 import ./refusal { Refusal }
 
-pub const max_line_size = 2 * notes.max_value_size
+pub const max_records_per_read = 1_000
+
+// The longest request is a CHECK of that many notes, which are about 10 KB each at their largest.
+pub const max_line_size = 10 << 20
 
 pub type Request =
   | prepare(key: Key, version: Version)
   | commit(VersionId)
   | get(Key)
+  | check(gathered: List<Note>)
   | fetch(VersionId)
 
 pub fn parse(line: [u8]) -> Request fails Refusal {
@@ -16,6 +20,7 @@ pub fn parse(line: [u8]) -> Request fails Refusal {
     "PREPARE" => parse_prepare(required(rest))
     "COMMIT" => :commit(parse_held_id(required(rest)))
     "GET" => :get(parse_key(required(rest)))
+    "CHECK" => :check(parse_gathered(required(rest)))
     "FETCH" => :fetch(parse_held_id(required(rest)))
     else => fail Refusal.unknown
   }
@@ -29,6 +34,20 @@ fn parse_prepare(arguments: Str) -> Request {
   if number == 0 { fail Refusal.bad }
   value = Value.of(rest else fail Refusal.bad) else fail Refusal.bad
   :prepare(key, Version { number, others, value })
+}
+
+// A set has one version of each record, and a record that was never committed has no other parts.
+fn parse_gathered(arguments: Str) -> List<Note> {
+  var gathered = List<Note>(), keys = Set<Key>()
+  for word in arguments.split(' ') {
+    if gathered.size == max_records_per_read { fail Refusal.bad }
+    note = parse_note(word)
+    if not keys.add(note.key) { fail Refusal.bad }
+    if note.number == 0 and not note.others.is_empty() { fail Refusal.bad }
+    gathered.push(note)
+  }
+
+  gathered
 }
 
 // Reads a word such as "header/7@12+boxes/7+dest/7".
@@ -70,3 +89,10 @@ pub fn version_reply(key: Key, found: Version?) -> Text {
   reply.add(" {version.value}")
   reply
 }
+
+pub fn check_reply(to_fetch: [VersionId]) -> Text {
+  if to_fetch.is_empty() { "OK whole" } else { "OK torn{words_for(to_fetch)}" }
+}
+
+// Each one follows a space, in the form that FETCH takes.
+fn words_for(ids: [VersionId]) -> Text { ids.map(id => " {id.key}@{id.number}").join("") }

@@ -10,6 +10,10 @@ test "a malformed request is refused" {
     "COMMIT a@0",
     "GET",
     "GET a@1",
+    "CHECK",
+    "CHECK a@1  b@1",
+    "CHECK a@1 a@2",
+    "CHECK a@0+b",
     "FETCH a",
     "FETCH a@0",
     "FETCH a@",
@@ -36,12 +40,18 @@ test "keys, notes and values may reach their limits, and no further" {
   expect parse("PREPARE a@1 {"x".repeat(1_048_577)}") fails :bad
 }
 
+test "a set may have 1,000 records" {
+  line = "CHECK {List.filled_by(1_000, i => "k{i}@1").join(" ")}"
+  expect parse(line) is :check(gathered) and gathered.size == 1_000
+  expect parse("{line} more@1") fails :bad
+}
+
 test "a version is sent in the form that it's prepared in" (key: Key, version: Version) {
   sent = version_reply(key, version).trim_prefix("OK ")
   expect parse("PREPARE {sent}") == :prepare(key, version)
 }
 
 test "no arguments make the parser panic" (arguments: List<u8>) {
-  command = each("PREPARE ", "PREPARE a@1", "FETCH ")
+  command = each("PREPARE ", "PREPARE a@1", "CHECK a@1+", "FETCH ")
   _ = parse(concat([command, arguments])) catch _ { return }
 }

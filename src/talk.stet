@@ -4,6 +4,7 @@ import error
 import net
 import server/listener
 import server/rules
+import ./mending
 import ./protocol
 import ./refusal { Refusal }
 import ./state { database }
@@ -49,6 +50,7 @@ fn respond(line: [u8]) -> Text {
       "OK {id.key}@{number}"
     }
     :get(key) => protocol.version_reply(key, database.state().first_read(key))
+    :check(gathered) => protocol.check_reply(mending.versions_to_fetch(gathered))
     :fetch(id) =>
       protocol.version_reply(id.key, database.state().fetch(id) else fail Refusal.missing)
   }

@@ -8,6 +8,8 @@ import system
 import tasks
 import server/listener
 import server/saved_state
+import ./pins { Pins }
+import ./reads { SharedPins }
 import ./state { database }
 import ./talk
 
@@ -34,7 +36,7 @@ fn main() {
   system.private_file_modes()  // so that this machine's other users can't read what it saves
   options = cli.read<Options>("shard")
   folder: Path = options.data?.path() else "data"
-  with saved_state.Store = database.open_in(folder) {
+  with saved_state.Store = database.open_in(folder), SharedPins = Pins.new() {
     database.upkeep().run(() => serve(options.listen))
   }
 }

@@ -22,8 +22,11 @@ fn write(id: Str, value: Str) {
   expect send("writer", "COMMIT {id}") == "OK {id}"
 }
 
-// Makes a first read of one record.
-fn get(connection: Str, key: Str) -> Text { send(connection, "GET {key}") }
+// Opens a read and gets one record. The read stays open.
+fn get(connection: Str, key: Str) -> Text {
+  expect send(connection, "OPEN") == "OK"
+  send(connection, "GET {key}")
+}
 
 // ## Preparing
 
@@ -152,6 +155,38 @@ test "whatever fails, confirmed writes are kept, and the writer can finish by re
     power_loss()
     start([])
     expect get("later", "a") == "OK a@2 two"
+  })
+}
+
+// ## Open reads
+
+test "a first read needs an open read on its own connection" {
+  with_server(() => {
+    expect get("reader", "a") == "OK a@0"
+    expect send("other", "GET a") == "ERR not_open"
+    for _ in 0..2 { expect send("reader", "CLOSE") == "OK" }
+    expect send("reader", "GET a") == "ERR not_open"
+  })
+}
+
+test "a read expires five minutes after it was opened" {
+  with_server(() => {
+    expect get("reader", "a") == "OK a@0"
+    wait(299s, jumps: 5)
+    expect send("reader", "GET b") == "OK b@0"
+    wait(1s)
+    expect send("reader", "GET b") == "ERR expired"
+    expect get("reader", "b") == "OK b@0"
+  })
+}
+
+test "a read may have 1,000 records" {
+  with_server(() => {
+    expect send("reader", "OPEN") == "OK"
+    expect send("reader", List.filled_by(1_000, i => "GET k{i}").join("\n")).count("OK") == 1_000
+    expect send("reader", "GET more") == "ERR too_many"
+    expect send("reader", "GET k0") == "OK k0@0"
+    expect get("reader", "more") == "OK more@0"
   })
 }
 

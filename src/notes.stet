@@ -4,6 +4,7 @@
 // The spec gives no sizes, so these are our own.
 pub const max_key_size = 100
 pub const max_records_per_update = 100
+pub const max_records_per_read = 1_000
 pub const max_value_size = 1 << 20
 
 // The name of a record, on this shard or on another.

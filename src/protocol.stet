@@ -2,26 +2,28 @@
 import ./notes { Key, Note, Number, Others, Value, Version, VersionId }
 import ./refusal { Refusal }
 
-pub const max_records_per_read = 1_000
-
-// The longest request is a CHECK of that many notes, which are about 10 KB each at their largest.
+// The longest request is a CHECK of 1,000 notes, which are about 10 KB each at their largest.
 pub const max_line_size = 10 << 20
 
 pub type Request =
   | prepare(key: Key, version: Version)
   | commit(VersionId)
+  | open
   | get(Key)
   | check(gathered: List<Note>)
   | fetch(VersionId)
+  | close
 
 pub fn parse(line: [u8]) -> Request fails Refusal {
   (command, rest) = line.cut(' ')
   match command.utf8() else fail Refusal.unknown {
     "PREPARE" => parse_prepare(required(rest))
     "COMMIT" => :commit(parse_held_id(required(rest)))
+    "OPEN" => if rest is none { :open } else { fail Refusal.bad }
     "GET" => :get(parse_key(required(rest)))
     "CHECK" => :check(parse_gathered(required(rest)))
     "FETCH" => :fetch(parse_held_id(required(rest)))
+    "CLOSE" => if rest is none { :close } else { fail Refusal.bad }
     else => fail Refusal.unknown
   }
 }
@@ -40,7 +42,7 @@ fn parse_prepare(arguments: Str) -> Request {
 fn parse_gathered(arguments: Str) -> List<Note> {
   var gathered = List<Note>(), keys = Set<Key>()
   for word in arguments.split(' ') {
-    if gathered.size == max_records_per_read { fail Refusal.bad }
+    if gathered.size == notes.max_records_per_read { fail Refusal.bad }
     note = parse_note(word)
     if not keys.add(note.key) { fail Refusal.bad }
     if note.number == 0 and not note.others.is_empty() { fail Refusal.bad }

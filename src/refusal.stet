@@ -4,3 +4,6 @@ pub type Refusal =
   | bad       // An argument is missing, malformed or over its limit.
   | missing   // This shard doesn't hold that version.
   | conflict  // The record has a different version with that number.
+  | not_open  // The connection has no open read.
+  | expired   // Its read has been open for too long.
+  | too_many  // Its read already has as many records as it may.

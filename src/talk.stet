@@ -6,6 +6,7 @@ import server/listener
 import server/rules
 import ./mending
 import ./protocol
+import ./reads { OpenRead }
 import ./refusal { Refusal }
 import ./state { database }
 
@@ -13,13 +14,16 @@ pub const options: listener.Options = listener.Options {
   idle_timeout: 10m,
   request_read_timeout: 60s,
   shutdown_timeout: 4s,
+  files_per_connection: 0,
+  memory_per_connection: 512 << 10,  // mostly for the pins of the largest read
 }
 
 pub fn handle_connection(edit connection: listener.Connection) {
+  var open_read: OpenRead? = none
   loop {
     connection.mark_idle()  // A shutdown doesn't wait for a connection that is between requests.
     line = connection.read_line(protocol.max_line_size)
-    reply = respond(line) catch e {
+    reply = respond(line, edit open_read) catch e {
       match e {
         // The client may be speaking another protocol, so its later lines mustn't run as commands.
         Refusal(:unknown) => return connection.send("ERR unknown\n")
@@ -35,7 +39,7 @@ pub fn handle_connection(edit connection: listener.Connection) {
   }
 }
 
-fn respond(line: [u8]) -> Text {
+fn respond(line: [u8], edit open_read: OpenRead?) -> Text {
   match protocol.parse(line) {
     :prepare(key, version) => {
       database.change(rules.no_caller(), (state, _) => state.prepare(key, version))
@@ -49,10 +53,21 @@ fn respond(line: [u8]) -> Text {
 
       "OK {id.key}@{number}"
     }
-    :get(key) => protocol.version_reply(key, database.state().first_read(key))
+    :open => {
+      open_read = reads.open()
+      "OK"
+    }
+    :get(key) => {
+      edit current_read = open_read else fail Refusal.not_open
+      protocol.version_reply(key, current_read.get(key))
+    }
     :check(gathered) => protocol.check_reply(mending.versions_to_fetch(gathered))
     :fetch(id) =>
       protocol.version_reply(id.key, database.state().fetch(id) else fail Refusal.missing)
+    :close => {
+      open_read = none
+      "OK"
+    }
   }
 }
 

@@ -56,6 +56,7 @@ fn confirmed_writes_survive_a_kill() {
 
   shard = start_shard(0)
   var reader = shard.connect()
+  reader.must_get("OPEN", "OK")
   reader.must_get("GET header", "OK header@1+boxes 40 doses")
   reader.must_get("FETCH header@2", "OK header@2+boxes 50 doses")
   shard.stop()

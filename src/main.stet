@@ -10,6 +10,7 @@ import server/listener
 import server/saved_state
 import ./pins { Pins }
 import ./reads { SharedPins }
+import ./retiring
 import ./state { database }
 import ./talk
 
@@ -26,6 +27,7 @@ fn serve(address: net.Address) {
     port => Console.line("listening on {address.line_with_port(port)}"),
     connection => talk.handle_connection(edit connection),
     talk.send_goodbye,
+    background: retiring.run,
   )
   if not has_listened { tasks.quit(1) }
 }

@@ -1,16 +1,18 @@
 // The versions that this shard stores, and the rules that every change to them has to follow.
 //
 // A version starts out prepared. A commit makes it current, unless its record is already newer.
-// Once a newer one is current, it's superseded.
+// Once a newer one is current, it's superseded, and only then can it be retired.
 import server/saved_state
 import server/store
 import ./notes { Key, Number, Version, VersionId }
 import ./refusal { Refusal }
 
+type Versions = store.Table<(Key, Number), Version>
+
 pub type State {
-  prepared: store.Table<(Key, Number), Version> = store.Table(),
+  prepared: Versions = store.Table(),
   current: store.Table<Key, Version> = store.Table(),
-  superseded: store.Table<(Key, Number), Version> = store.Table(),
+  superseded: Versions = store.Table(),
 }
 
 pub State is store.Tables
@@ -33,6 +35,13 @@ pub State is saved_state.Stored {
     )
     kept_forward = tx.keeps_rule("a record only moves forward", moves_forward)
     proved require kept_forward
+
+    are_older = after.superseded.all_changes(
+      before.superseded,
+      ((key, number), _, now) => now is none or number < (after.current.get(key)?.number else 0),
+    )
+    kept_older = tx.keeps_rule("a superseded version is older than the current one", are_older)
+    proved require kept_older
   }
 }
 
@@ -106,4 +115,32 @@ pub fn State.commit(edit self, id: VersionId) -> Number fails Refusal {
   if current is some(older) { @superseded.put((id.key, older.number), older) }
   @current.put(id.key, version)
   id.number
+}
+
+// ## Retiring
+
+pub fn State.superseded_after(self, last: VersionId?, limit: Size) -> List<VersionId> {
+  ids_after(@superseded, last, limit)
+}
+
+pub fn State.retire(edit self, ids: [VersionId]) {
+  // Current and prepared versions are never retired, and nor is one that wasn't listed.
+  claim identical(@current, old @current) and identical(@prepared, old @prepared)
+  claim every other: VersionId { ids.has(other) or @fetch(other) == (old self).fetch(other) }
+
+  // The listed versions go, and nothing is added.
+  claim every id in ids { @superseded.row((id.key, id.number)) is none }
+  claim every place: (Key, Number) {
+    @superseded.row(place) is none
+      or identical(@superseded.row(place), (old @superseded).row(place))
+  }
+
+  for id in ids { @superseded.remove((id.key, id.number)) }
+}
+
+// Returns one page of a table, in order of key and then number.
+fn ids_after(versions: Versions, last: VersionId?, limit: Size) -> List<VersionId> {
+  var walk = versions.all()
+  if last is some(id) { walk = walk.after((id.key, id.number)) }
+  walk.limit(limit).keys().map(((key, number)) => VersionId { key, number })
 }

@@ -25,3 +25,22 @@ test "a prepared version can't be edited" {
   expect is_allowed(state => state.prepare("a", version(4)))
   expect not is_allowed(state => state.prepared.put(("a", 3), Version { ..version(3), value: "x" }))
 }
+
+test "only an older version can be put up for retirement" {
+  expect is_allowed(state => state.superseded.put(("a", 1), version(1)))
+  expect not is_allowed(state => state.superseded.put(("a", 2), version(2)))
+}
+
+test "superseded versions are listed a page at a time" {
+  var state = State.new()
+  for key in ["b", "a"] {
+    for number in [9, 10, 11] {
+      state.prepare(key, version(number))
+      _ = state.commit(VersionId { key, number })
+    }
+  }
+
+  page = state.superseded_after(none, 3)
+  expect page.map(id => "{id.key}@{id.number}") == ["a@9", "a@10", "b@9"]
+  expect state.superseded_after(page.last(), 3) == [VersionId { key: "b", number: 10 }]
+}

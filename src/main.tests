@@ -158,6 +158,45 @@ test "whatever fails, confirmed writes are kept, and the writer can finish by re
   })
 }
 
+// ## Unfinished updates
+
+test "what a writer left unfinished can be listed, and then committed or aborted" {
+  with_server(() => {
+    write("a@1", "x")
+    for id in ["b@3", "a@10", "a@2"] { expect send("writer", "PREPARE {id} x") == "OK" }
+    expect send("rescuer", "PENDING") == "OK a@2 a@10 b@3"
+    expect send("rescuer", "PENDING a@2") == "OK a@10 b@3"
+
+    expect send("rescuer", "COMMIT a@2") == "OK a@2"
+    for id in ["a@10", "b@3"] { expect send("rescuer", "ABORT {id}") == "OK" }
+    expect send("rescuer", "PENDING") == "OK"
+    for command in ["ABORT", "COMMIT", "FETCH"] {
+      expect send("writer", "{command} a@10") == "ERR missing"
+    }
+  })
+}
+
+test "a committed version can't be aborted" {
+  with_server(() => {
+    expect get("reader", "a") == "OK a@0"
+    for number in [1, 2] { write("a@{number}", "x") }
+    for number in [1, 2] { expect send("writer", "ABORT a@{number}") == "ERR committed" }
+    expect versions_left("a") == [1, 2]
+  })
+}
+
+test "when a commit races an abort, just one of them succeeds" {
+  with_server(() => {
+    expect send("writer", "PREPARE a@1 x") == "OK"
+    replies =
+      simulate(only: [], () => tasks.map(["COMMIT", "ABORT"], word => send(word, "{word} a@1")))
+    match get("reader", "a") {
+      "OK a@1 x" => expect replies == ["OK a@1", "ERR committed"]
+      seen => expect seen == "OK a@0" and replies == ["ERR missing", "OK"]
+    }
+  })
+}
+
 // ## Open reads
 
 test "a first read needs an open read on its own connection" {

@@ -8,6 +8,8 @@ pub const max_line_size = 10 << 20
 pub type Request =
   | prepare(key: Key, version: Version)
   | commit(VersionId)
+  | abort(VersionId)
+  | pending(after: VersionId?)
   | open
   | get(Key)
   | check(gathered: List<Note>)
@@ -19,6 +21,8 @@ pub fn parse(line: [u8]) -> Request fails Refusal {
   match command.utf8() else fail Refusal.unknown {
     "PREPARE" => parse_prepare(required(rest))
     "COMMIT" => :commit(parse_held_id(required(rest)))
+    "ABORT" => :abort(parse_held_id(required(rest)))
+    "PENDING" => :pending(if rest is none { none } else { parse_id(required(rest)) })
     "OPEN" => if rest is none { :open } else { fail Refusal.bad }
     "GET" => :get(parse_key(required(rest)))
     "CHECK" => :check(parse_gathered(required(rest)))
@@ -95,6 +99,8 @@ pub fn version_reply(key: Key, found: Version?) -> Text {
 pub fn check_reply(to_fetch: [VersionId]) -> Text {
   if to_fetch.is_empty() { "OK whole" } else { "OK torn{words_for(to_fetch)}" }
 }
+
+pub fn pending_reply(prepared: [VersionId]) -> Text { "OK{words_for(prepared)}" }
 
 // Each one follows a space, in the form that FETCH takes.
 fn words_for(ids: [VersionId]) -> Text { ids.map(id => " {id.key}@{id.number}").join("") }

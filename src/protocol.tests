@@ -8,6 +8,8 @@ test "a malformed request is refused" {
     "PREPARE a@1+b@1 x",
     "PREPARE a@1 x\ry",
     "COMMIT a@0",
+    "ABORT a",
+    "PENDING a",
     "OPEN a",
     "CLOSE a",
     "GET",

@@ -117,6 +117,25 @@ pub fn State.commit(edit self, id: VersionId) -> Number fails Refusal {
   id.number
 }
 
+// Drops a prepared version whose update has been given up.
+pub fn State.abort(edit self, id: VersionId) fails Refusal {
+  // Only a prepared version can be aborted, so nothing that a first read has shown is lost.
+  claim succeeds == (old @prepared).has((id.key, id.number))
+  claim identical(@current, old @current) and identical(@superseded, old @superseded)
+  claim not @prepared.has((id.key, id.number))
+  claim @prepared.differs_only_at(old @prepared, (id.key, id.number))
+
+  if not @prepared.has((id.key, id.number)) {
+    fail if @fetch(id) is none { Refusal.missing } else { Refusal.committed }
+  }
+
+  @prepared.remove((id.key, id.number))
+}
+
+pub fn State.prepared_after(self, last: VersionId?, limit: Size) -> List<VersionId> {
+  ids_after(@prepared, last, limit)
+}
+
 // ## Retiring
 
 pub fn State.superseded_after(self, last: VersionId?, limit: Size) -> List<VersionId> {

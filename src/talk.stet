@@ -10,6 +10,8 @@ import ./reads { OpenRead }
 import ./refusal { Refusal }
 import ./state { database }
 
+const pending_page_size = 1_000
+
 pub const options: listener.Options = listener.Options {
   idle_timeout: 10m,
   request_read_timeout: 60s,
@@ -53,6 +55,16 @@ fn respond(line: [u8], edit open_read: OpenRead?) -> Text {
 
       "OK {id.key}@{number}"
     }
+    :abort(id) => {
+      database.change(rules.no_caller(), (state, tx) => {
+        tx.allow_when_full()
+        state.abort(id)
+      })
+
+      "OK"
+    }
+    :pending(after) =>
+      protocol.pending_reply(database.state().prepared_after(after, pending_page_size))
     :open => {
       open_read = reads.open()
       "OK"

@@ -2,6 +2,7 @@
 import tasks
 import server/scenarios {
   checkpoint, close, power_loss, send_sigterm, set_disk_fault, start, wait, write_bytes,
+  write_bytes_until,
 }
 
 with scenarios
@@ -173,6 +174,17 @@ test "what a writer left unfinished can be listed, and then committed or aborted
     for command in ["ABORT", "COMMIT", "FETCH"] {
       expect send("writer", "{command} a@10") == "ERR missing"
     }
+  })
+}
+
+test "prepared versions are listed 1,000 at a time" {
+  with_server(() => {
+    requests = List.filled_by(1_001, i => "PREPARE a@{i + 1} x").join("\n")
+    confirmed = "OK\n".repeat(1_001)
+    reply = write_bytes_until("writer", "{requests}\n", 1m, so_far => so_far.bytes() == confirmed)
+    expect reply.bytes() == confirmed
+    expect send("rescuer", "PENDING").ends_with(" a@999 a@1000")
+    expect send("rescuer", "PENDING a@1000") == "OK a@1001"
   })
 }
 

@@ -4,6 +4,7 @@
 import exec
 import net
 import settings
+import tasks
 import server/listener
 
 type Shard { process: exec.Child, port: net.Port }
@@ -46,6 +47,8 @@ fn Client.must_get(edit self, request: Str, wanted: Str) {
   }
 }
 
+// ## A crash
+
 fn confirmed_writes_survive_a_kill() {
   killed = start_shard(0)
   var writer = killed.connect()
@@ -62,4 +65,142 @@ fn confirmed_writes_survive_a_kill() {
   shard.stop()
 }
 
-fn main() { confirmed_writes_survive_a_kill() }
+// ## Three shards
+
+// Each record is on the shard with the same index, and every update changes all three.
+const records: List<Text> = ["header", "boxes", "dest"]
+const writer_count = 4
+const reader_count = 4
+const updates_per_writer = 100
+
+fn write_updates(shards: [Shard], writer: Int) {
+  var clients = shards.map(shard => shard.connect())
+  for round in 0..updates_per_writer {
+    number = round * writer_count + writer + 1
+    for at, record in records {
+      others = records.filter(other => other != record).join("+")
+      clients[at].must_get("PREPARE {record}@{number}+{others} shipment {number}", "OK")
+    }
+
+    for at, record in records {
+      if not clients[at].ask("COMMIT {record}@{number}").starts_with("OK ") {
+        panic("a commit was refused")
+      }
+    }
+  }
+}
+
+data Found { note: Text, value: Text }
+
+fn Client.ask_for_version(edit self, request: Str) -> Found {
+  reply = @ask(request)
+  (note, value) = (reply.strip_prefix("OK ") else panic("{request} gave {reply}")).cut(' ')
+  Found { note, value: value else "nothing yet" }
+}
+
+fn Client.check(edit self, gathered: [Found]) -> Text {
+  @ask("CHECK {gathered.map(found => found.note).join(" ")}")
+}
+
+// Reads as README.md says to, and returns the value that all three records agree on.
+fn read_shipment(edit clients: List<Client>) -> Text {
+  var gathered = List<Found>()
+  for at, record in records {
+    clients[at].must_get("OPEN", "OK")
+    gathered.push(clients[at].ask_for_version("GET {record}"))
+  }
+
+  if clients[0].check(gathered).strip_prefix("OK torn ") is some(ids) {
+    for id in ids.split(' ') {
+      at = records.find(id.cut('@').0) else panic("{id} wasn't read")
+      gathered[at] = clients[at].ask_for_version("FETCH {id}")
+    }
+  }
+
+  if clients[1].check(gathered) != "OK whole" { panic("one round didn't mend {gathered}") }
+  if gathered.any(found => found.value != gathered[0].value) { panic("{gathered} is torn") }
+  for edit client in clients { client.must_get("CLOSE", "OK") }
+  gathered[0].value
+}
+
+fn readers_never_see_half_an_update() {
+  shards = List.filled_by(3, i => start_shard(u8(i + 1)))
+  _ = tasks.all(
+    () => tasks.map_index(writer_count, writer => write_updates(shards, writer)),
+    () => tasks.map_index(reader_count, _ => {
+      var clients = shards.map(shard => shard.connect())
+      while read_shipment(edit clients) != "shipment {writer_count * updates_per_writer}" {}
+    }),
+  )
+  for shard in shards { shard.stop() }
+}
+
+// ## Sizes
+
+fn longest_key(n: Int) -> Text { n.zero_pad(100) }
+
+// A note that names 99 other records, with the longest keys and number.
+fn largest_note(n: Int, number: Int) -> Text {
+  "{longest_key(n)}@{number}{List.filled_by(99, i => "+{longest_key(n + i + 1)}").join("")}"
+}
+
+fn the_largest_requests_work() {
+  shard = start_shard(4)
+  var client = shard.connect()
+  (key, number) = (longest_key(0), Int.max_value())
+  version = "{largest_note(0, number)} {"v".repeat(1 << 20)}"
+  client.must_get("PREPARE {version}", "OK")
+  client.must_get("FETCH {key}@{number}", "OK {version}")
+  client.must_get("COMMIT {key}@{number}", "OK {key}@{number}")
+  client.must_get("OPEN", "OK")
+  client.must_get("GET {key}", "OK {version}")
+
+  // Each note is newer than the next, so all but the first are torn.
+  gathered = List.filled_by(1_000, n => largest_note(n, number - n))
+  to_fetch = List.filled_by(999, n => "{longest_key(n + 1)}@{number - max(n - 98, 0)}")
+  client.must_get("CHECK {gathered.join(" ")}", "OK torn {to_fetch.join(" ")}")
+  client.must_get("GET {"k".repeat(10 << 20)}", "ERR too_long")
+  shard.stop()
+}
+
+// Leaves 6,000 versions of one record, which is more than one batch of the sweep.
+fn write_long_history(shard: Shard, record: Str) {
+  _ = tasks.map_index(100, writer => {
+    var client = shard.connect()
+    for round in 0..60 {
+      id = "{record}@{round * 100 + writer + 1}"
+      client.must_get("PREPARE {id} x", "OK")
+      if not client.ask("COMMIT {id}").starts_with("OK ") { panic("a commit was refused") }
+    }
+  })
+}
+
+fn Client.wait_until_retired(edit self, id: Str) {
+  for _ in 0..300 {
+    if @ask("FETCH {id}") == "ERR missing" { return }
+    _ = tasks.sleep(100ms)
+  }
+
+  panic("{id} wasn't retired")
+}
+
+fn a_long_pinned_history_does_not_hold_up_other_records() {
+  shard = start_shard(5)
+  var reader = shard.connect()
+  reader.must_get("OPEN", "OK")
+  reader.must_get("GET a", "OK a@0")
+  for record in ["a", "b"] { write_long_history(shard, record) }
+  reader.wait_until_retired("b@5999")
+  for number in 1..=6_000 { reader.must_get("FETCH a@{number}", "OK a@{number} x") }
+
+  reader.must_get("CLOSE", "OK")
+  for id in ["a@1", "a@5999"] { reader.wait_until_retired(id) }
+  shard.stop()
+}
+
+fn main() {
+  confirmed_writes_survive_a_kill()
+  readers_never_see_half_an_update()
+  the_largest_requests_work()
+  a_long_pinned_history_does_not_hold_up_other_records()
+}

@@ -8,3 +8,4 @@ pub type Refusal =
   | not_open   // The connection has no open read.
   | expired    // Its read has been open for too long.
   | too_many   // Its read already has as many records as it may.
+  | full       // The shard has no room for it.

@@ -9,7 +9,7 @@ import server/listener
 
 type Shard { process: exec.Child, port: net.Port }
 
-fn start_shard(index: u8) -> Shard {
+fn start_shard(index: u8, memory: Setting = "1G") -> Shard {
   program = Env.get("PROGRAM") else panic("PROGRAM isn't set")
   first_port = settings.port("PORT") else panic("PORT isn't set")
   port = net.Port(Int(first_port) + index)
@@ -17,6 +17,7 @@ fn start_shard(index: u8) -> Shard {
   :started(process) = exec.start(exec.any_program(program, arguments), exec.Start {
     output: :pipe,
     error: :inherit,
+    settings: [exec.EnvVar { name: "STET_MEMORY", value: memory }],
   }) else panic("the server didn't start")
 
   if Exec.stream(process, :output)?.next() is none { panic("the server didn't get ready") }
@@ -198,9 +199,45 @@ fn a_long_pinned_history_does_not_hold_up_other_records() {
   shard.stop()
 }
 
+fn a_full_shard_still_serves_reads_and_finishes_updates() {
+  shard = start_shard(6, memory: "256M")
+  var writer = shard.connect(), prepared = 0
+  value = "v".repeat(1 << 20)
+  loop {
+    match writer.ask("PREPARE k{prepared}@1 {value}") {
+      "OK" => prepared += 1
+      "ERR full" => break
+      reply => panic("a prepare gave {reply}")
+    }
+  }
+
+  var readers = List.filled_by(60, _ => shard.connect())
+  for at, edit reader in readers {
+    reader.must_get("OPEN", "OK")
+    for key in List.filled_by(20, n => longest_key(at * 20 + n)) {
+      reader.must_get("GET {key}", "OK {key}@0")
+    }
+
+    reader.must_get("GET more", "ERR full")
+  }
+
+  writer.must_get("FETCH k0@1", "OK k0@1 {value}")
+  for n in 0..prepared {
+    if n % 2 == 0 { writer.must_get("COMMIT k{n}@1", "OK k{n}@1") }
+  }
+
+  for n in 0..prepared {
+    if n % 2 == 1 { writer.must_get("ABORT k{n}@1", "OK") }
+  }
+
+  writer.must_get("PREPARE more@1 {value}", "OK")
+  shard.stop()
+}
+
 fn main() {
   confirmed_writes_survive_a_kill()
   readers_never_see_half_an_update()
   the_largest_requests_work()
   a_long_pinned_history_does_not_hold_up_other_records()
+  a_full_shard_still_serves_reads_and_finishes_updates()
 }

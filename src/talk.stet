@@ -17,7 +17,7 @@ pub const options: listener.Options = listener.Options {
   request_read_timeout: 60s,
   shutdown_timeout: 4s,
   files_per_connection: 0,
-  memory_per_connection: 512 << 10,  // mostly for the pins of the largest read
+  memory_per_connection: 3 << 19,  // the largest reply, and the pins of the largest read
 }
 
 pub fn handle_connection(edit connection: listener.Connection) {

@@ -17,3 +17,17 @@
 5. A version that my open read may need is never retired, and an old one that no read needs is.
 6. A prepare or a commit that was confirmed survives a crash.
 7. As a reader I never wait for a writer, and as a writer I never wait for a reader.
+
+## Other rules
+- A commit of a number below the record's current one gets `OK` even if the shard doesn't hold that
+  version, since it can't tell one that was retired from one that it never had.
+- A prepare that's repeated after its version was retired or aborted counts as new, and is pending
+  until it's committed or aborted again.
+- An abort that's repeated gets `ERR missing`, and so does one of a version that has been retired.
+- A prepared version is kept even after its record has moved past it.
+- FETCH and CHECK don't need an open read.
+- A second GET of a record in one read gives the newest committed version, which may have changed.
+- Records can't be deleted.
+- All versions are held in memory as well as on disk. When memory is short, prepares get `ERR full`,
+  and so does a read's 21st record. Commits, aborts and smaller reads go on.
+- A connection is closed after ten minutes of silence, or if one request takes a minute to arrive.

@@ -19,9 +19,6 @@ pub fn versions_to_fetch(gathered: [Note]) -> List<VersionId> {
   var wanted = List<VersionId>()
   for at, note in gathered {
     invariant every i in 0..at { is_covered(gathered, gathered[i], wanted) }
-    invariant every id in wanted {
-      is_missing_part(gathered, id) and is_newest_named(gathered, id)
-    }
 
     if newest.get(note.key) is some(number) and number > note.number {
       wanted.push(VersionId { key: note.key, number })

@@ -29,5 +29,8 @@
 - A second GET of a record in one read gives the newest committed version, which may have changed.
 - Records can't be deleted.
 - All versions are held in memory as well as on disk. When memory is short, prepares get `ERR full`,
-  and so does a read's 21st record. Commits, aborts and smaller reads go on.
-- A connection is closed after ten minutes of silence, or if one request takes a minute to arrive.
+  and so does a read's 21st record. Commits, aborts and smaller reads go on. A very large CHECK may
+  lose its own connection.
+- A connection is closed after ten minutes of silence, if one request takes a minute to arrive, or if
+  its client takes none of a reply for a minute. Until then a long value that it's being sent stays
+  in memory, even if its version is retired or aborted.

@@ -354,6 +354,50 @@ test "a bad argument is refused, and a line that isn't a command closes the conn
   })
 }
 
+// Asks for a@1 and leaves the reply unread. The value is far more than a connection buffers.
+fn stall_on_a_long_value(connection: Str) -> Text {
+  value = "v".repeat(200_000)
+  expect get(connection, "a") == "OK a@0"
+  expect send("writer", "PREPARE a@1+b {value}") == "OK"
+  expect write_bytes(connection, "FETCH a@1\n", 0s).bytes().is_empty()
+  wait(100ms)
+  value
+}
+
+test "a reader that stops taking its replies holds up no writer, reader or sweep" {
+  with_server(() => {
+    value = stall_on_a_long_value("stalled")
+    began = checkpoint()
+    expect send("writer", "COMMIT a@1") == "OK a@1"
+    expect get("reader", "a") == "OK a@1+b {value}"
+    for id in ["a@2", "b@1", "b@2"] { write(id, "x") }
+    elapsed_ms = checkpoint().at - began.at
+    expect elapsed_ms < 2000
+    expect versions_left("b") == [2]
+    expect write_bytes("stalled", "", 1s).bytes() == "OK a@1+b {value}\n"
+  })
+}
+
+test "a long reply arrives intact, even if its version is aborted and replaced meanwhile" {
+  with_server(() => {
+    value = stall_on_a_long_value("stalled")
+    expect send("writer", "ABORT a@1") == "OK"
+    write("a@1", "w".repeat(200_000))
+    expect write_bytes("stalled", "", 1s).bytes() == "OK a@1+b {value}\n"
+  })
+}
+
+test "a reader that takes nothing for a minute is dropped, and its versions are retired" {
+  with_server(() => {
+    _ = stall_on_a_long_value("stalled")
+    for number in [2, 3] { write("a@{number}", "x") }
+    wait(55s)
+    expect send("inspector", "FETCH a@2") == "OK a@2 x"
+    wait(8s)
+    expect send("inspector", "FETCH a@2") == "ERR missing"
+  })
+}
+
 test "a shutdown doesn't wait for an idle client" {
   with_server(() => {
     expect send("writer", "PREPARE a@1 x") == "OK"

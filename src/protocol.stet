@@ -90,10 +90,13 @@ fn parse_key(word: Str) -> Key { Key.of(word) else fail Refusal.bad }
 // The version's note, and then its value. A record with no version has just a note.
 pub fn version_reply(key: Key, found: Version?) -> Text {
   version = found else return "OK {key}@0"
+  reply_before_value(key, version) + version.value
+}
+
+pub fn reply_before_value(key: Key, version: Version) -> Text {
   var reply = "OK {key}@{version.number}"
   for other in version.others { reply.add("+{other}") }
-  reply.add(" {version.value}")
-  reply
+  reply + " "
 }
 
 pub fn check_reply(to_fetch: [VersionId]) -> Text {

@@ -57,6 +57,26 @@ pub fn State.fetch(self, id: VersionId) -> Version? {
   @superseded.get((id.key, id.number))
 }
 
+// Returns what `fetch` does, but as the store's own row, which takes no more memory to hold on to.
+pub fn State.share(self, id: VersionId) -> Frozen<Version>? {
+  if shared_row(copy @prepared, (id.key, id.number)) is some(version) { return version }
+  if shared_row(copy @current, id.key) is some(version) and version.number == id.number {
+    return version
+  }
+
+  shared_row(copy @superseded, (id.key, id.number))
+}
+
+// A table only gives up a row uncopied when it's removed, so this removes it from a scratch copy of
+// the table. That copy is cheap, since the two share their rows.
+fn shared_row<K: store.SavedKey>(
+  take scratch: store.Table<K, Version>,
+  key: K,
+) -> Frozen<Version>? {
+  // allow(lost-edit): The row has to stay in the real table.
+  scratch.remove_range(:exactly(key)).first()?.1
+}
+
 // ## Writing
 
 // Repeating a prepare changes nothing, even after its commit.

@@ -44,3 +44,14 @@ test "superseded versions are listed a page at a time" {
   expect page.map(id => "{id.key}@{id.number}") == ["a@9", "a@10", "b@9"]
   expect state.superseded_after(page.last(), 3) == [VersionId { key: "b", number: 10 }]
 }
+
+test "a shared row is the version that a fetch gets, at any stage, and stays in the store" {
+  var state = State.new()
+  for number in [1, 3, 2, 5] { state.prepare("a", version(number)) }
+  for number in [1, 3] { _ = state.commit(VersionId { key: "a", number }) }
+
+  id = VersionId { key: each("a", "b"), number: each(0..7) }
+  held = if id.key == "a" and [1, 2, 3, 5].has(id.number) { some(version(id.number)) } else { none }
+  expect state.share(id)?.into_owned() == held
+  expect state.fetch(id) == held
+}

@@ -5,12 +5,18 @@ import net
 import server/listener
 import server/rules
 import ./mending
+import ./notes { Key, Version, VersionId }
 import ./protocol
 import ./reads { OpenRead }
 import ./refusal { Refusal }
 import ./state { database }
 
 const pending_page_size = 1_000
+const max_copied_value_size = 16 << 10
+
+// A reply is held until its client has taken it. A long value is sent straight from the store's
+// row, or readers that stop taking their replies would use up the memory that others need.
+type Reply = line(Text) | long(start: Text, row: Frozen<Version>)
 
 pub const options: listener.Options = listener.Options {
   idle_timeout: 10m,
@@ -29,23 +35,46 @@ pub fn handle_connection(edit connection: listener.Connection) {
       match e {
         // The client may be speaking another protocol, so its later lines mustn't run as commands.
         Refusal(:unknown) => return connection.send("ERR unknown\n")
-        Refusal(reason) => "ERR {reason.name}"
+        Refusal(reason) => :line("ERR {reason.name}")
         error.Error(failure) => {
           Log.line("can't save a change: {failure}")
-          if failure.status == 507 and failure.had_no_effect() { "ERR full" } else { "ERR down" }
+          is_full = failure.status == 507 and failure.had_no_effect()
+          :line(if is_full { "ERR full" } else { "ERR down" })
         }
       }
     }
 
-    connection.send("{reply}\n")
+    send(edit connection, reply)
   }
 }
 
-fn respond(line: [u8], edit open_read: OpenRead?) -> Text {
+fn send(edit connection: listener.Connection, take reply: Reply) {
+  match take reply {
+    :line(text) => connection.send(text + "\n")
+    :long(start, row) => {
+      version: Version = row
+      connection.send(start)
+      connection.send(version.value)
+      connection.send("\n")
+    }
+  }
+}
+
+fn version_reply(key: Key, found: Version?) -> Reply {
+  if found is some(version) and version.value.size > max_copied_value_size {
+    row = database.state().share(VersionId { key, number: version.number })
+      else panic("the version has only just been read")
+    return :long(protocol.reply_before_value(key, version), row)
+  }
+
+  :line(protocol.version_reply(key, found))
+}
+
+fn respond(line: [u8], edit open_read: OpenRead?) -> Reply {
   match protocol.parse(line) {
     :prepare(key, version) => {
       database.change(rules.no_caller(), (state, _) => state.prepare(key, version))
-      "OK"
+      :line("OK")
     }
     :commit(id) => {
       number = database.change(rules.no_caller(), (state, tx) => {
@@ -53,7 +82,7 @@ fn respond(line: [u8], edit open_read: OpenRead?) -> Text {
         state.commit(id)
       })
 
-      "OK {id.key}@{number}"
+      :line("OK {id.key}@{number}")
     }
     :abort(id) => {
       database.change(rules.no_caller(), (state, tx) => {
@@ -61,24 +90,23 @@ fn respond(line: [u8], edit open_read: OpenRead?) -> Text {
         state.abort(id)
       })
 
-      "OK"
+      :line("OK")
     }
     :pending(after) =>
-      protocol.pending_reply(database.state().prepared_after(after, pending_page_size))
+      :line(protocol.pending_reply(database.state().prepared_after(after, pending_page_size)))
     :open => {
       open_read = reads.open()
-      "OK"
+      :line("OK")
     }
     :get(key) => {
       edit current_read = open_read else fail Refusal.not_open
-      protocol.version_reply(key, current_read.get(key))
+      version_reply(key, current_read.get(key))
     }
-    :check(gathered) => protocol.check_reply(mending.versions_to_fetch(gathered))
-    :fetch(id) =>
-      protocol.version_reply(id.key, database.state().fetch(id) else fail Refusal.missing)
+    :check(gathered) => :line(protocol.check_reply(mending.versions_to_fetch(gathered)))
+    :fetch(id) => version_reply(id.key, database.state().fetch(id) else fail Refusal.missing)
     :close => {
       open_read = none
-      "OK"
+      :line("OK")
     }
   }
 }

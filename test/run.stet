@@ -199,17 +199,23 @@ fn a_long_pinned_history_does_not_hold_up_other_records() {
   shard.stop()
 }
 
-fn a_full_shard_still_serves_reads_and_finishes_updates() {
-  shard = start_shard(6, memory: "256M")
-  var writer = shard.connect(), prepared = 0
-  value = "v".repeat(1 << 20)
+// Prepares k0@1, k1@1 and so on until memory is full, and returns how many there was room for.
+fn Client.fill_with(edit self, value: Str) -> Int {
+  var prepared = 0
   loop {
-    match writer.ask("PREPARE k{prepared}@1 {value}") {
+    match @ask("PREPARE k{prepared}@1 {value}") {
       "OK" => prepared += 1
-      "ERR full" => break
+      "ERR full" => return prepared
       reply => panic("a prepare gave {reply}")
     }
   }
+}
+
+fn a_full_shard_still_serves_reads_and_finishes_updates() {
+  shard = start_shard(6, memory: "256M")
+  var writer = shard.connect()
+  value = "v".repeat(1 << 20)
+  prepared = writer.fill_with(value)
 
   var readers = List.filled_by(60, _ => shard.connect())
   for at, edit reader in readers {
@@ -234,10 +240,49 @@ fn a_full_shard_still_serves_reads_and_finishes_updates() {
   shard.stop()
 }
 
+// Each stalled reader asks for more than its socket can hold, and for a value of its own.
+fn stalled_readers_hold_up_nobody_on_a_full_shard() {
+  shard = start_shard(7, memory: "256M")
+  var writer = shard.connect(), reader = shard.connect()
+  value = "v".repeat(1 << 20)
+  _ = writer.fill_with(value)
+
+  requests_each = 8
+  var stalled = List.filled_by(75, _ => shard.connect())
+  for n, edit client in stalled {
+    if n % 2 == 0 { writer.must_get("COMMIT k{n}@1", "OK k{n}@1") }
+    client.must_get("OPEN", "OK")
+    request = if n % 2 == 0 { "GET k{n}\n" } else { "FETCH k{n}@1\n" }
+    client.connection.send(request.repeat(requests_each))
+    client.connection.flush()
+  }
+
+  _ = tasks.sleep(500ms)
+  reader.must_get("OPEN", "OK")
+  writer.must_get("COMMIT k100@1", "OK k100@1")
+  reader.must_get("GET k100", "OK k100@1 {value}")
+  reader.must_get("FETCH k101@1", "OK k101@1 {value}")
+  for n in 101..121 { writer.must_get("ABORT k{n}@1", "OK") }
+  writer.must_get("PREPARE k0@2 {value}", "OK")
+  writer.must_get("COMMIT k1@1", "OK k1@1")
+
+  // None of them was cut off to make room, and each gets all of its replies once it reads again.
+  for n, edit client in stalled {
+    for _ in 0..requests_each {
+      if client.connection.read_line(2 << 20) != "OK k{n}@1 {value}".bytes {
+        panic("stalled reader {n} got a wrong reply")
+      }
+    }
+  }
+
+  shard.stop()
+}
+
 fn main() {
   confirmed_writes_survive_a_kill()
   readers_never_see_half_an_update()
   the_largest_requests_work()
   a_long_pinned_history_does_not_hold_up_other_records()
   a_full_shard_still_serves_reads_and_finishes_updates()
+  stalled_readers_hold_up_nobody_on_a_full_shard()
 }

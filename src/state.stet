@@ -42,8 +42,57 @@ pub State is saved_state.Stored {
     )
     kept_older = tx.keeps_rule("a superseded version is older than the current one", are_older)
     proved require kept_older
+
+    are_numbered = has_own_numbers(before.prepared, after.prepared)
+      and has_own_numbers(before.superseded, after.superseded)
+    kept_numbered = tx.keeps_rule("a version is stored under its own number", are_numbered)
+    proved require kept_numbered
+
+    have_one_stage = has_one_stage_each(before, after)
+    tx.guard_rule("a version is at one stage only", have_one_stage)
+
+    // That rule depends on rows that the change didn't touch, so its proof goes by `is_valid`.
+    if not tx.skips_proof {
+      proved require if before.is_valid() { have_one_stage and after.is_valid() }
+    }
   }
 }
+
+fn has_own_numbers(before: Versions, after: Versions) -> Bool {
+  after.all_changes(before, ((_, number), _, now) => now is none or now?.number == number)
+}
+
+fn has_one_stage_each(before: State, after: State) -> Bool {
+  after.prepared.all_changes(before.prepared, (place, _, _) => after.stage_count(place) <= 1)
+    and after.superseded.all_changes(
+      before.superseded,
+      (place, _, _) => after.stage_count(place) <= 1,
+    )
+    and after.current.all_changes(
+      before.current,
+      (key, _, now) => after.stage_count((key, now?.number else 0)) <= 1,
+    )
+}
+
+fn State.stage_count(self, place: (Key, Number)) -> Int {
+  is_current = @current.read(place.0, version => version.number) == place.1
+  [@prepared.has(place), is_current, @superseded.has(place)].count(is_at_stage => is_at_stage)
+}
+
+// What the rules add up to for the whole store. It's true of a new one, and after every change.
+pub spec fn State.is_valid(self) -> Bool {
+  every place: (Key, Number) {
+    (key, number) = place
+    current_number = @current.row(key)?.number else 0
+    prepared = @prepared.row(place)
+    superseded = @superseded.row(place)
+    (prepared is none or superseded is none)
+      and (prepared is none or (prepared?.number == number and number != current_number))
+      and (superseded is none or (superseded?.number == number and number < current_number))
+  }
+}
+
+pub proof fn new_state_is_valid() { claim State {}.is_valid() }
 
 // ## Reading
 
@@ -125,6 +174,8 @@ pub fn State.commit(edit self, id: VersionId) -> Number fails Refusal {
     return current_number
   }
 
+  // The panic is only for damaged data, since no valid state reaches it.
+  prove if (old self).is_valid() { version.number == id.number }
   if version.number != id.number { panic("a version is stored under its own number") }
   @prepared.remove((id.key, id.number))
   if id.number < current_number {

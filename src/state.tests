@@ -2,8 +2,8 @@
 
 fn version(number: Number) -> Version { Version { number, others: [], value: "v{number}" } }
 
-// Returns whether the rules allow this edit, to a State with a@2 current and a@3 prepared.
-fn is_allowed(make_edit: fn(edit State) fails Refusal) -> Bool {
+// Returns the first rule that this edit breaks, in a State with a@2 current and a@3 prepared.
+fn rule_broken_by(make_edit: fn(edit State) fails Refusal) -> Text? {
   var before = State.new()
   for number in [2, 3] { before.prepare("a", version(number)) }
   _ = before.commit(VersionId { key: "a", number: 2 })
@@ -11,24 +11,50 @@ fn is_allowed(make_edit: fn(edit State) fails Refusal) -> Bool {
   var after = copy before, tx = saved_state.fake_tx("", Moment.epoch())
   make_edit(edit after)
   saved_state.run_rules(before, after, edit tx)
-  tx.broken_rule is none
+  tx.broken_rule.map(broken => "{broken.text()}")
 }
 
 test "a record can only move forward" {
-  expect is_allowed(state => { _ = state.commit(VersionId { key: "a", number: 3 }) })
-  expect not is_allowed(state => state.current.put("a", version(1)))
-  expect not is_allowed(state => state.current.put("a", Version { ..version(2), value: "other" }))
-  expect not is_allowed(state => state.current.remove("a"))
+  rule = "a record only moves forward"
+  expect rule_broken_by(state => { _ = state.commit(VersionId { key: "a", number: 3 }) }) is none
+  expect rule_broken_by(state => state.current.put("a", version(1))) == rule
+  expect rule_broken_by(state => state.current.put("a", Version { ..version(2), value: "other" }))
+    == rule
+  expect rule_broken_by(state => state.current.remove("a")) == rule
 }
 
 test "a prepared version can't be edited" {
-  expect is_allowed(state => state.prepare("a", version(4)))
-  expect not is_allowed(state => state.prepared.put(("a", 3), Version { ..version(3), value: "x" }))
+  expect rule_broken_by(state => state.prepare("a", version(4))) is none
+  expect rule_broken_by(state => state.prepared.put(("a", 3), Version { ..version(3), value: "x" }))
+    == "a prepared version is never edited"
 }
 
 test "only an older version can be put up for retirement" {
-  expect is_allowed(state => state.superseded.put(("a", 1), version(1)))
-  expect not is_allowed(state => state.superseded.put(("a", 2), version(2)))
+  expect rule_broken_by(state => state.superseded.put(("a", 1), version(1))) is none
+  expect rule_broken_by(state => state.superseded.put(("a", 2), version(2)))
+    == "a superseded version is older than the current one"
+}
+
+test "a version can only be stored under its own number" {
+  rule = "a version is stored under its own number"
+  expect rule_broken_by(state => state.prepared.put(("a", 4), version(5))) == rule
+  expect rule_broken_by(state => state.superseded.put(("a", 1), version(5))) == rule
+}
+
+test "a version can't be at two stages" {
+  rule = "a version is at one stage only"
+  expect rule_broken_by(state => state.prepared.put(("a", 2), version(2))) == rule
+
+  // These are commits, one late and one on time, that leave their versions pending.
+  expect rule_broken_by(state => {
+    state.prepared.put(("a", 1), version(1))
+    state.superseded.put(("a", 1), version(1))
+  }) == rule
+
+  expect rule_broken_by(state => {
+    state.superseded.put(("a", 2), version(2))
+    state.current.put("a", version(3))
+  }) == rule
 }
 
 test "superseded versions are listed a page at a time" {

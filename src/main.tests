@@ -91,6 +91,7 @@ test "a repeated or late commit never moves a record backward" {
     expect send("slow", "PREPARE a@6 two") == "OK"
     write("a@7", "three")
     for number in [5, 6, 6, 7] { expect send("slow", "COMMIT a@{number}") == "OK a@7" }
+    expect send("rescuer", "PENDING") == "OK"
     expect get("reader", "a") == "OK a@7 three"
   })
 }

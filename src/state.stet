@@ -128,6 +128,10 @@ fn shared_row<K: store.SavedKey>(
 
 // ## Writing
 
+spec fn State.is_pending(self, id: VersionId) -> Bool {
+  @prepared.row((id.key, id.number)) is not none
+}
+
 // Repeating a prepare changes nothing, even after its commit.
 pub fn State.prepare(edit self, key: Key, version: Version) fails Refusal {
   spec id = VersionId { key, number: version.number }
@@ -135,6 +139,12 @@ pub fn State.prepare(edit self, key: Key, version: Version) fails Refusal {
   // A prepared version stays out of first reads, but can be fetched by number.
   claim every any_key: Key { @first_read(any_key) == (old self).first_read(any_key) }
   claim if succeeds { @fetch(id) == version }
+
+  // A new version is pending, and one that has been committed doesn't become so again.
+  claim every any_id: VersionId {
+    @is_pending(any_id)
+      == ((old self).is_pending(any_id) or (any_id == id and (old self).fetch(id) is none))
+  }
 
   // It never replaces another version, and that's the only reason for a refusal.
   claim fails == ((old self).fetch(id) is some(held) and held != version)
@@ -152,15 +162,28 @@ pub fn State.commit(edit self, id: VersionId) -> Number fails Refusal {
   spec was_at = (old self).first_read(id.key)?.number else 0
 
   // The record moves to this version if it's newer, and otherwise stays as it was.
-  claim succeeds == (id.number <= was_at or (old @prepared).row((id.key, id.number)) is not none)
+  claim succeeds == (id.number <= was_at or (old self).is_pending(id))
   claim if succeeds and id.number > was_at {
-    @first_read(id.key) == (old self).fetch(id) and result == id.number
+    @first_read(id.key) == (old self).fetch(id)
   } else {
     @first_read(id.key) == (old self).first_read(id.key)
   }
 
   claim every other: Key {
     other == id.key or @first_read(other) == (old self).first_read(other)
+  }
+
+  // However late or often it arrives, it's answered with the number that a first read now gets.
+  claim if succeeds {
+    result == max(was_at, id.number) and result == (@first_read(id.key)?.number else 0)
+  } else {
+    fails :missing and identical(self, old self)
+  }
+
+  // The version is no longer pending, and every other that was still is.
+  claim if (old self).is_valid() { not @is_pending(id) }
+  claim every other: VersionId {
+    other == id or @is_pending(other) == (old self).is_pending(other)
   }
 
   // A commit never takes away a version that a reader could have fetched.
@@ -190,6 +213,11 @@ pub fn State.commit(edit self, id: VersionId) -> Number fails Refusal {
 
 // Drops a prepared version whose update has been given up.
 pub fn State.abort(edit self, id: VersionId) fails Refusal {
+  // A writer is only told that it's too late if the shard holds the version as committed.
+  claim if fails reason {
+    reason == if (old self).fetch(id) is none { Refusal.missing } else { Refusal.committed }
+  }
+
   // Only a prepared version can be aborted, so nothing that a first read has shown is lost.
   claim succeeds == (old @prepared).has((id.key, id.number))
   claim identical(@current, old @current) and identical(@superseded, old @superseded)

@@ -231,13 +231,17 @@ pub fn State.abort(edit self, id: VersionId) fails Refusal {
   @prepared.remove((id.key, id.number))
 }
 
-pub fn State.prepared_after(self, last: VersionId?, limit: Size) -> List<VersionId> {
+pub fn State.prepared_after(self, last: VersionId?, limit: PageSize) -> List<VersionId> {
+  claim is_page(result, @prepared, last, limit)
+
   ids_after(@prepared, last, limit)
 }
 
 // ## Retiring
 
-pub fn State.superseded_after(self, last: VersionId?, limit: Size) -> List<VersionId> {
+pub fn State.superseded_after(self, last: VersionId?, limit: PageSize) -> List<VersionId> {
+  claim is_page(result, @superseded, last, limit)
+
   ids_after(@superseded, last, limit)
 }
 
@@ -256,8 +260,35 @@ pub fn State.retire(edit self, ids: [VersionId]) {
   for id in ids { @superseded.remove((id.key, id.number)) }
 }
 
-// Returns one page of a table, in order of key and then number.
-fn ids_after(versions: Versions, last: VersionId?, limit: Size) -> List<VersionId> {
+// ## Paging
+
+pub type PageSize = Int where 1 <= it <= 1 << 30
+
+// Ids are in order of key and then number, and every one follows none.
+spec fn follows(id: VersionId, last: VersionId?) -> Bool {
+  if last is some(earlier) { (earlier.key, earlier.number) < (id.key, id.number) } else { true }
+}
+
+// A page has the table's next ids after `last`, in order. It leaves one out only if it's full and
+// that one follows all of it, so going on from the end of each page misses nothing.
+spec fn is_page(page: [VersionId], versions: Versions, last: VersionId?, limit: Int) -> Bool {
+  page.size <= limit
+    and (every id in page {
+      versions.row((id.key, id.number)) is not none and follows(id, last)
+    })
+    and (every i in 1..page.size { follows(page[i], page[i - 1]) })
+    and every id: VersionId {
+      if versions.row((id.key, id.number)) is not none and follows(id, last) {
+        page.has(id) or (page.size == limit and follows(id, page.last()))
+      } else {
+        true
+      }
+    }
+}
+
+fn ids_after(versions: Versions, last: VersionId?, limit: PageSize) -> List<VersionId> {
+  claim is_page(result, versions, last, limit)
+
   var walk = versions.all()
   if last is some(id) { walk = walk.after((id.key, id.number)) }
   walk.limit(limit).keys().map(((key, number)) => VersionId { key, number })

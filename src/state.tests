@@ -81,3 +81,28 @@ test "a shared row is the version that a fetch gets, at any stage, and stays in 
   expect state.share(id)?.into_owned() == held
   expect state.fetch(id) == held
 }
+
+type TinyPage = Int where 1 <= it <= 3
+
+// The proof of paging trusts the table's order, so this tries it. Some keys begin with others.
+test "pages list each pending version once, even if it's aborted before the next page" (
+  numbers: List<u16>,
+  limit: TinyPage,
+) {
+  keys: List<Key> = ["a", "a-", "a/1", "B"]
+  var state = State.new(), pending = Set<(Key, Number)>()
+  for at, n in numbers {
+    (key, number) = (keys[at % keys.size], Int(n) + 1)
+    state.prepare(key, version(number))
+    pending.add((key, number))
+  }
+
+  var listed = List<VersionId>()
+  for _ in 0..=pending.size {
+    page = state.prepared_after(listed.last(), limit)
+    if page.first() is some(id) { state.abort(id) }
+    listed.append(page)
+  }
+
+  expect listed.map(id => (id.key, id.number)) == pending.keys().sorted()
+}

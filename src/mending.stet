@@ -6,6 +6,9 @@ import ./notes { Key, Note, Number, VersionId }
 
 // Returns nothing if the set is whole. Records that the reader didn't gather are never asked for.
 pub fn versions_to_fetch(gathered: [Note]) -> List<VersionId> {
+  // With two versions of one record, a round of fetches might not mend the set.
+  proved require notes.has_one_note_each(gathered)
+
   // A torn set is never approved, and a whole one always is.
   claim result.is_empty() == is_whole(gathered)
 
@@ -86,23 +89,19 @@ spec fn is_same_update(seen: Note, fetched: Note) -> Bool {
     and every key in fetched.others { key == seen.key or seen.others.has(key) }
 }
 
-// One round of fetches is enough. `wanted` is what versions_to_fetch returned, and `mended` is
-// `gathered` with each of those versions in place of the older one.
-pub proof fn one_round_mends(gathered: [Note], wanted: [VersionId], mended: [Note]) {
-  require every a in gathered {
-    every b in gathered { a.key != b.key or a.number == b.number }
-  }
-
-  require every seen in gathered { is_covered(gathered, seen, wanted) }
-  require every id in wanted {
-    is_missing_part(gathered, id) and is_newest_named(gathered, id)
-  }
-
-  require every note in mended {
+// Each note of `mended` is a version that was listed, as its writer prepared it, or else one that
+// the reader already had of a record that wasn't listed.
+spec fn is_after_fetching(gathered: [Note], wanted: [VersionId], mended: [Note]) -> Bool {
+  every note in mended {
     (gathered.has(note) and every id in wanted { id.key != note.key })
       or ((any id in wanted { id.key == note.key and id.number == note.number })
         and any seen in gathered { is_same_update(seen, note) })
   }
+}
 
-  claim is_whole(mended)
+// One round of fetches is enough.
+pub proof fn one_round_mends(gathered: [Note], mended: [Note]) {
+  require notes.has_one_note_each(gathered)
+
+  claim if is_after_fetching(gathered, versions_to_fetch(gathered), mended) { is_whole(mended) }
 }

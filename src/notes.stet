@@ -24,6 +24,12 @@ pub data Note { key: Key, number: Number, others: Others }
 
 pub data Version { number: Number, others: Others, value: Value } where number > 0
 
+pub spec fn has_one_note_each(gathered: [Note]) -> Bool {
+  every j in 0..gathered.size {
+    every i in 0..j { gathered[i].key != gathered[j].key }
+  }
+}
+
 fn is_key(text: Str) -> Bool {
   1 <= text.size <= max_key_size
     and text.bytes.all(c => c is 'a'..='z' | 'A'..='Z' | '0'..='9' | '-' | '_' | '.' | '/' | ':')

@@ -17,6 +17,8 @@ pub type Request =
   | close
 
 pub fn parse(line: [u8]) -> Request fails Refusal {
+  claim if succeeds and result is :check(gathered) { notes.has_one_note_each(gathered) }
+
   (command, rest) = line.cut(' ')
   match command.utf8() else fail Refusal.unknown {
     "PREPARE" => parse_prepare(required(rest))
@@ -44,8 +46,14 @@ fn parse_prepare(arguments: Str) -> Request {
 
 // A set has one version of each record, and a record that was never committed has no other parts.
 fn parse_gathered(arguments: Str) -> List<Note> {
+  claim if succeeds { notes.has_one_note_each(result) }
+
   var gathered = List<Note>(), keys = Set<Key>()
   for word in arguments.split(' ') {
+    // Without these, the proof takes a long search.
+    invariant notes.has_one_note_each(gathered)
+    invariant every earlier in gathered { keys.has(earlier.key) }
+
     if gathered.size == notes.max_records_per_read { fail Refusal.bad }
     note = parse_note(word)
     if not keys.add(note.key) { fail Refusal.bad }

@@ -59,3 +59,17 @@ test "no arguments make the parser panic" (arguments: List<u8>) {
   command = each("PREPARE ", "PREPARE a@1", "CHECK a@1+", "FETCH ")
   _ = parse(concat([command, arguments])) catch _ { return }
 }
+
+// A note or a name that was dropped here could get a torn set approved.
+test "a set is checked just as it was presented" (first: Note, rest: List<Note>) {
+  gathered = ([first] + rest).first_items(1_000)
+  words =
+    gathered.map(note => "{note.key}@{note.number}{note.others.map(key => "+{key}").join("")}")
+  line = "CHECK {words.join(" ")}"
+  has_repeat = Set.of(gathered.map(note => note.key)).size < gathered.size
+  if has_repeat or gathered.any(note => note.number == 0 and not note.others.is_empty()) {
+    expect parse(line) fails :bad
+  } else {
+    expect parse(line) == :check(gathered)
+  }
+}

@@ -9,10 +9,21 @@ import tasks
 import server/listener
 import server/saved_state
 import ./pins { Pins }
-import ./reads { SharedPins }
+import ./reads { OpenRead, SharedPins }
 import ./retiring
-import ./state { database }
+import ./state { State, database }
 import ./talk
+
+// Every first read is one that makes its pin, and nothing else can move a pin.
+claim never uses State.first_read except [OpenRead.get]
+claim never uses SharedPins.add except [OpenRead.get]
+
+// A pin is of the version that's current as it's made, with no wait since the store was read.
+claim before SharedPins.add(_, key, pin) inside reads.without_waiting {
+  any saved_state.Database<State>.state(_) returned state {
+    pin == reads.pin_for(state.first_read(key), pin.expires)
+  }
+}
 
 data Options is cli.Cli {
   listen: net.Address,  // where clients connect

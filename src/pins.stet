@@ -11,15 +11,20 @@ pub type ReadId = distinct Int
 pub data Pin { seen: Number, expires: MonotonicTime }
 
 pub type Pins { by_record: Map<Key, Map<ReadId, Pin>> = Map(), read_count: Int = 0 }
+  claim every method { @read_count >= old @read_count }
 
 pub fn Pins.new() -> Pins { Pins {} }
 
 pub fn Pins.new_read_id(edit self) -> ReadId {
+  // No id is given twice, so one read can't replace or remove another's pins.
+  claim old @read_count < Int(result) <= @read_count
+  claim identical(@by_record, old @by_record)
+
   @read_count = @read_count.checked_add(1) else panic("a process opens fewer than 2^63 reads")
   ReadId(@read_count)
 }
 
-spec fn Pins.pin_of(self, read_id: ReadId, key: Key) -> Pin? {
+pub spec fn Pins.pin_of(self, read_id: ReadId, key: Key) -> Pin? {
   if @by_record.get(key) is some(pins) { pins.get(read_id) } else { none }
 }
 

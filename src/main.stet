@@ -25,6 +25,9 @@ claim before SharedPins.add(_, key, pin) inside reads.without_waiting {
   }
 }
 
+// Nothing retires a version without asking whether a read needs it.
+claim never uses State.retire except [retiring.sweep_batch]
+
 data Options is cli.Cli {
   listen: net.Address,  // where clients connect
   data: cli.File?,      // the folder that holds the versions (data by default)

@@ -330,6 +330,26 @@ test "a read that begins while commits are being saved can still fetch each of t
   })
 }
 
+test "a read that begins while a removal is being saved loses nothing that it may need" {
+  with_server(() => {
+    expect get("early", "a") == "OK a@0"
+    for number in [1, 2] { write("a@{number}", "x") }
+    for number in [3, 4] { expect send("writer", "PREPARE a@{number} x") == "OK" }
+    set_disk_fault(:slow(4s))
+    expect send("early", "CLOSE") == "OK"
+
+    // A sweep has now chosen a@1, and the commits are behind its removal.
+    wait(1100ms)
+    for number in [3, 4] { _ = write_bytes("w{number}", "COMMIT a@{number}\n", 100ms) }
+    expect send("inspector", "FETCH a@1") == "OK a@1 x"
+    expect get("reader", "a") == "OK a@2 x"
+    set_disk_fault(:ok)
+    wait(10s)
+    expect get("later", "a") == "OK a@4 x"
+    expect versions_left("a") == [2, 3, 4]
+  })
+}
+
 test "whatever fails while versions are retired, only the old ones go, and they all do" {
   with_server(() => {
     expect get("reader", "a") == "OK a@0"

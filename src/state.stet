@@ -43,6 +43,14 @@ pub State is saved_state.Stored {
     kept_older = tx.keeps_rule("a superseded version is older than the current one", are_older)
     proved require kept_older
 
+    // So a version that a first read has shown can only leave by being retired.
+    is_replaced_kept = after.current.all_changes(
+      before.current,
+      (key, was, _) => was is none or after.superseded.get((key, was?.number else 0)) == was,
+    )
+    kept_replaced = tx.keeps_rule("a version that's replaced is superseded", is_replaced_kept)
+    proved require kept_replaced
+
     are_numbered = has_own_numbers(before.prepared, after.prepared)
       and has_own_numbers(before.superseded, after.superseded)
     kept_numbered = tx.keeps_rule("a version is stored under its own number", are_numbered)
@@ -51,9 +59,10 @@ pub State is saved_state.Stored {
     have_one_stage = has_one_stage_each(before, after)
     tx.guard_rule("a version is at one stage only", have_one_stage)
 
-    // That rule depends on rows that the change didn't touch, so its proof goes by `is_valid`.
     if not tx.skips_proof {
+      // That rule depends on rows that the change didn't touch, so its proof goes by `is_valid`.
       proved require if before.is_valid() { have_one_stage and after.is_valid() }
+      proved require after.is_as_new_as(before)
     }
   }
 }
@@ -93,6 +102,13 @@ pub spec fn State.is_valid(self) -> Bool {
 }
 
 pub proof fn new_state_is_valid() { claim State {}.is_valid() }
+
+// No record is older than it was in `earlier`. Each change keeps this, and so any run of them does.
+pub spec fn State.is_as_new_as(self, earlier: State) -> Bool {
+  every key: Key {
+    (@current.row(key)?.number else 0) >= (earlier.current.row(key)?.number else 0)
+  }
+}
 
 // ## Reading
 
@@ -238,6 +254,10 @@ pub fn State.prepared_after(self, last: VersionId?, limit: PageSize) -> List<Ver
 }
 
 // ## Retiring
+
+pub spec fn State.is_superseded(self, id: VersionId) -> Bool {
+  @superseded.row((id.key, id.number)) is not none
+}
 
 pub fn State.superseded_after(self, last: VersionId?, limit: PageSize) -> List<VersionId> {
   claim is_page(result, @superseded, last, limit)

@@ -35,6 +35,11 @@ test "only an older version can be put up for retirement" {
     == "a superseded version is older than the current one"
 }
 
+test "a version that's replaced has to be kept for readers" {
+  expect rule_broken_by(state => state.current.put("a", version(4)))
+    == "a version that's replaced is superseded"
+}
+
 test "a version can only be stored under its own number" {
   rule = "a version is stored under its own number"
   expect rule_broken_by(state => state.prepared.put(("a", 4), version(5))) == rule

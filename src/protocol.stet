@@ -5,10 +5,12 @@ import ./refusal { Refusal }
 // The longest request is a CHECK of 1,000 notes, which are about 10 KB each at their largest.
 pub const max_line_size = 10 << 20
 
-pub type Request =
-  | prepare(key: Key, version: Version)
-  | commit(VersionId)
-  | abort(VersionId)
+pub type Request = write(Write) | query(Query)
+
+pub type Write = prepare(key: Key, version: Version) | commit(VersionId) | abort(VersionId)
+
+// These save nothing.
+pub type Query =
   | pending(after: VersionId?)
   | open
   | get(Key)
@@ -17,26 +19,26 @@ pub type Request =
   | close
 
 pub fn parse(line: [u8]) -> Request fails Refusal {
-  claim if succeeds and result is :check(gathered) { notes.has_one_note_each(gathered) }
+  claim if succeeds and result is :query(:check(gathered)) { notes.has_one_note_each(gathered) }
 
   (command, rest) = line.cut(' ')
   match command.utf8() else fail Refusal.unknown {
-    "PREPARE" => parse_prepare(required(rest))
-    "COMMIT" => :commit(parse_held_id(required(rest)))
-    "ABORT" => :abort(parse_held_id(required(rest)))
-    "PENDING" => :pending(if rest is none { none } else { parse_id(required(rest)) })
-    "OPEN" => if rest is none { :open } else { fail Refusal.bad }
-    "GET" => :get(parse_key(required(rest)))
-    "CHECK" => :check(parse_gathered(required(rest)))
-    "FETCH" => :fetch(parse_held_id(required(rest)))
-    "CLOSE" => if rest is none { :close } else { fail Refusal.bad }
+    "PREPARE" => :write(parse_prepare(required(rest)))
+    "COMMIT" => :write(:commit(parse_held_id(required(rest))))
+    "ABORT" => :write(:abort(parse_held_id(required(rest))))
+    "PENDING" => :query(:pending(if rest is none { none } else { parse_id(required(rest)) }))
+    "OPEN" => if rest is none { :query(:open) } else { fail Refusal.bad }
+    "GET" => :query(:get(parse_key(required(rest))))
+    "CHECK" => :query(:check(parse_gathered(required(rest))))
+    "FETCH" => :query(:fetch(parse_held_id(required(rest))))
+    "CLOSE" => if rest is none { :query(:close) } else { fail Refusal.bad }
     else => fail Refusal.unknown
   }
 }
 
 fn required(arguments: [u8]?) -> Str { arguments?.utf8() else fail Refusal.bad }
 
-fn parse_prepare(arguments: Str) -> Request {
+fn parse_prepare(arguments: Str) -> Write {
   (word, rest) = arguments.cut(' ')
   Note { key, number, others } = parse_note(word)
   if number == 0 { fail Refusal.bad }

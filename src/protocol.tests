@@ -36,23 +36,23 @@ expect parse("fetch a@1") fails :unknown
 expect parse(concat(["PREPARE a@1 ", [0xff]])) fails :bad
 
 test "keys, notes and values may reach their limits, and no further" {
-  expect parse("FETCH {"k".repeat(100)}@9223372036854775807") is :fetch(_)
+  expect parse("FETCH {"k".repeat(100)}@9223372036854775807") is :query(:fetch(_))
   expect parse("FETCH {"k".repeat(101)}@1") fails :bad
-  expect parse("PREPARE a@1{"+b".repeat(99)} x") is :prepare(_, _)
+  expect parse("PREPARE a@1{"+b".repeat(99)} x") is :write(:prepare(_, _))
   expect parse("PREPARE a@1{"+b".repeat(100)} x") fails :bad
-  expect parse("PREPARE a@1 {"x".repeat(1_048_576)}") is :prepare(_, _)
+  expect parse("PREPARE a@1 {"x".repeat(1_048_576)}") is :write(:prepare(_, _))
   expect parse("PREPARE a@1 {"x".repeat(1_048_577)}") fails :bad
 }
 
 test "a set may have 1,000 records" {
   line = "CHECK {List.filled_by(1_000, i => "k{i}@1").join(" ")}"
-  expect parse(line) is :check(gathered) and gathered.size == 1_000
+  expect parse(line) is :query(:check(gathered)) and gathered.size == 1_000
   expect parse("{line} more@1") fails :bad
 }
 
 test "a version is sent in the form that it's prepared in" (key: Key, version: Version) {
   sent = version_reply(key, version).trim_prefix("OK ")
-  expect parse("PREPARE {sent}") == :prepare(key, version)
+  expect parse("PREPARE {sent}") == :write(:prepare(key, version))
 }
 
 test "no arguments make the parser panic" (arguments: List<u8>) {
@@ -70,6 +70,6 @@ test "a set is checked just as it was presented" (first: Note, rest: List<Note>)
   if has_repeat or gathered.any(note => note.number == 0 and not note.others.is_empty()) {
     expect parse(line) fails :bad
   } else {
-    expect parse(line) == :check(gathered)
+    expect parse(line) == :query(:check(gathered))
   }
 }

@@ -72,7 +72,7 @@ pub fn OpenRead.get(edit self, key: Key) -> Version? fails Refusal {
 }
 
 // No other task runs during `work`, since code in it that might wait doesn't compile.
-pub fn without_waiting<T: Owned, E>(work: nonblocking fn() -> T fails E) -> T fails E { work() }
+pub fn without_waiting(work: nonblocking fn() -> Version?) -> Version? { work() }
 
 // ## What a read's pins keep
 

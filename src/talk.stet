@@ -4,12 +4,13 @@ import error
 import net
 import server/listener
 import server/rules
+import server/saved_state
 import ./mending
 import ./notes { Key, Version, VersionId }
-import ./protocol
-import ./reads { OpenRead }
+import ./protocol { Query, Write }
+import ./reads { OpenRead, SharedPins }
 import ./refusal { Refusal }
-import ./state { database }
+import ./state { State, database }
 
 const pending_page_size = 1_000
 const max_copied_value_size = 16 << 10
@@ -72,9 +73,36 @@ fn version_reply(key: Key, found: Version?) -> Reply {
 
 fn respond(line: [u8], edit open_read: OpenRead?) -> Reply {
   match protocol.parse(line) {
+    :write(request) => :line(save(request))
+    :query(request) => at_once(() => answer(request, edit open_read))
+  }
+}
+
+// A reader never waits for a writer, since code in `work` that might wait doesn't compile.
+fn at_once(work: nonblocking fn() -> Reply fails Refusal) -> Reply { work() }
+
+fn save(request: Write) -> Text {
+  // A write is only confirmed once the store has saved it, and the readers have no say in it.
+  claim if succeeds { saved_state.Database.change returned _ }
+  claim never uses SharedPins
+
+  claim if succeeds {
+    match request {
+      :prepare(_, _) => State.prepare returned _
+      :commit(id) => any State.commit(_, _) returned number { result == "OK {id.key}@{number}" }
+      :abort(_) => State.abort returned _
+    }
+  }
+
+  // It makes the change that was asked for, and no other.
+  claim before State.prepare(_, key, version) { request == :prepare(key, version) }
+  claim before State.commit(_, id) { request == :commit(id) }
+  claim before State.abort(_, id) { request == :abort(id) }
+
+  match request {
     :prepare(key, version) => {
       database.change(rules.no_caller(), (state, _) => state.prepare(key, version))
-      :line("OK")
+      "OK"
     }
     :commit(id) => {
       number = database.change(rules.no_caller(), (state, tx) => {
@@ -82,7 +110,7 @@ fn respond(line: [u8], edit open_read: OpenRead?) -> Reply {
         state.commit(id)
       })
 
-      :line("OK {id.key}@{number}")
+      "OK {id.key}@{number}"
     }
     :abort(id) => {
       database.change(rules.no_caller(), (state, tx) => {
@@ -90,8 +118,15 @@ fn respond(line: [u8], edit open_read: OpenRead?) -> Reply {
         state.abort(id)
       })
 
-      :line("OK")
+      "OK"
     }
+  }
+}
+
+fn answer(request: Query, edit open_read: OpenRead?) -> Reply {
+  proved require if request is :check(gathered) { notes.has_one_note_each(gathered) }
+
+  match request {
     :pending(after) =>
       :line(protocol.pending_reply(database.state().prepared_after(after, pending_page_size)))
     :open => {

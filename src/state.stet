@@ -113,10 +113,24 @@ pub spec fn State.is_as_new_as(self, earlier: State) -> Bool {
 // ## Reading
 
 // Returns the newest version that has been committed.
-pub fn State.first_read(self, key: Key) -> Version? { @current.get(key) }
+pub fn State.first_read(self, key: Key) -> Version? {
+  claim result == @current.row(key)
+
+  // It's never one that's only prepared.
+  claim if @is_valid() and result is some(version) {
+    not @is_pending(VersionId { key, number: version.number })
+  }
+
+  @current.get(key)
+}
 
 // Returns the version with that number, at whatever stage it is.
 pub fn State.fetch(self, id: VersionId) -> Version? {
+  // It finds every version that the shard holds, and never gives another in its place.
+  claim (result is not none)
+    == (@is_pending(id) or @is_superseded(id) or @first_read(id.key)?.number == id.number)
+  claim if @is_valid() and result is some(version) { version.number == id.number }
+
   if @prepared.get((id.key, id.number)) is some(version) { return version }
   if @current.get(id.key) is some(version) and version.number == id.number { return version }
   @superseded.get((id.key, id.number))

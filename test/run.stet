@@ -278,6 +278,39 @@ fn stalled_readers_hold_up_nobody_on_a_full_shard() {
   shard.stop()
 }
 
+fn a_full_shard_commits_what_stalled_readers_are_fetching() {
+  shard = start_shard(8, memory: "256M")
+  var writer = shard.connect()
+  value = "v".repeat(1 << 20)
+  _ = writer.fill_with(value)
+
+  var stalled = List.filled_by(75, _ => shard.connect())
+  for n, edit client in stalled {
+    client.connection.send("FETCH k{n}@1\n".repeat(8))
+    client.connection.flush()
+  }
+
+  _ = tasks.sleep(500ms)
+  for n in 0..stalled.size { writer.must_get("COMMIT k{n}@1", "OK k{n}@1") }
+  var reader = shard.connect()
+  reader.must_get("FETCH k100@1", "OK k100@1 {value}")
+  stalled.clear()
+  shard.stop()
+}
+
+fn a_full_shard_takes_many_commits_at_once() {
+  shard = start_shard(9, memory: "256M")
+  var filler = shard.connect()
+  prepared = filler.fill_with("v".repeat(1 << 20))
+  _ = tasks.map_index(75, first => {
+    var writer = shard.connect()
+    for n in first..prepared by 75 { writer.must_get("COMMIT k{n}@1", "OK k{n}@1") }
+  })
+
+  filler.must_get("PENDING", "OK")
+  shard.stop()
+}
+
 fn main() {
   confirmed_writes_survive_a_kill()
   readers_never_see_half_an_update()
@@ -285,4 +318,6 @@ fn main() {
   a_long_pinned_history_does_not_hold_up_other_records()
   a_full_shard_still_serves_reads_and_finishes_updates()
   stalled_readers_hold_up_nobody_on_a_full_shard()
+  a_full_shard_commits_what_stalled_readers_are_fetching()
+  a_full_shard_takes_many_commits_at_once()
 }

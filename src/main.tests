@@ -1,8 +1,8 @@
 // These tests run the real main on a simulated network, disk and clock.
 import tasks
 import server/scenarios {
-  checkpoint, close, power_loss, send_sigterm, set_disk_fault, start, wait, write_bytes,
-  write_bytes_until,
+  checkpoint, close, power_loss, read_file_bytes, send_sigterm, set_disk_fault, start, wait,
+  write_bytes, write_bytes_until,
 }
 
 with scenarios
@@ -361,6 +361,34 @@ test "whatever fails while versions are retired, only the old ones go, and they 
     })
 
     expect versions_left("a") == [3, 4]
+  })
+}
+
+// ## Room
+
+type Few = Int where 1 <= it <= 3
+type Step = commit(Few) | abort(Few) | sweep
+
+// Counts the times that a word has been written to the store's journal.
+fn times_saved(word: Str) -> Int {
+  ["data/state.0", "data/state.1"].sum(
+    path => (read_file_bytes(path) else []).utf8_lossy().count(word)
+  )
+}
+
+// Only a prepare is refused when the shard is full, so no other step may need room for a value.
+test "a value is stored once, whatever then happens to its version" (steps: List<Step>) {
+  with_server(() => {
+    for number in 1..=3 { expect send("writer", "PREPARE a@{number} vaccine") == "OK" }
+    for step in steps.first_items(8) {
+      match step {
+        :commit(number) => _ = send("writer", "COMMIT a@{number}")
+        :abort(number) => _ = send("writer", "ABORT a@{number}")
+        :sweep => wait(1s)
+      }
+    }
+
+    expect times_saved("vaccine") == 3
   })
 }
 

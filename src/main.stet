@@ -20,8 +20,8 @@ claim never uses SharedPins.add except [OpenRead.get]
 
 // A pin is of the version that's current as it's made, with no wait since the store was read.
 claim before SharedPins.add(_, key, pin) inside reads.without_waiting {
-  any saved_state.Database<State>.state(_) returned state {
-    pin == reads.pin_for(state.first_read(key), pin.expires)
+  any saved_state.Database<State>.state(_) returned saved {
+    pin == reads.pin_for(saved.first_read(key), pin.expires)
   }
 }
 
@@ -53,6 +53,9 @@ fn main() {
   options = cli.read<Options>("shard")
   folder: Path = options.data?.path() else "data"
   with saved_state.Store = database.open_in(folder), SharedPins = Pins.new() {
-    database.upkeep().run(() => serve(options.listen))
+    database.upkeep().run(() => {
+      state.move_old_versions()
+      serve(options.listen)
+    })
   }
 }

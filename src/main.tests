@@ -392,6 +392,40 @@ test "a value is stored once, whatever then happens to its version" (steps: List
   })
 }
 
+// ## Upgrading
+
+// The first layout's build wrote this journal. It has a@1 superseded and a@3 current, and a@2, a@4
+// and b@3 prepared.
+const old_journal: [u8] = embed "old_journal.bin"
+
+test "whatever fails while an earlier build's data is upgraded, each version keeps its stage" {
+  files: List<(Str, [u8])> = [("data/state.0", []), ("data/state.1", old_journal)]
+  scenarios.run(
+    main,
+    autostart: false,
+    settings: ["--listen", "127.0.0.1:8090"],
+    files: files,
+    () => {
+      simulate(() => {
+        start([])
+        wait(1s)
+      })
+
+      start([])
+      wait(1s)
+      expect send("rescuer", "PENDING") == "OK a@2 a@4 b@3"
+      expect versions_left("a") == [2, 3, 4]
+      expect get("reader", "a") == "OK a@3+b three"
+      expect send("reader", "GET b") == "OK b@0"
+      expect send("reader", "FETCH b@3") == "OK b@3+a three"
+      expect send("writer", "COMMIT a@4") == "OK a@4"
+      power_loss()
+      start([])
+      expect get("later", "a") == "OK a@4 four"
+    },
+  )
+}
+
 // ## Connections
 
 test "a bad argument is refused, and a line that isn't a command closes the connection" {

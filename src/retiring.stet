@@ -93,7 +93,8 @@ pub proof fn stays_unneeded(
   require every read_id: ReadId {
     if later_pins.pin_of(read_id, id.key) is some(pin) {
       pins.pin_of(read_id, id.key) == pin or any later_state: State {
-        later_state.is_as_new_as(state)
+        later_state.is_valid()
+          and later_state.is_as_new_as(state)
           and pin == reads.pin_for(later_state.first_read(id.key), pin.expires)
       }
     } else {

@@ -2,20 +2,34 @@
 //
 // A version starts out prepared. A commit makes it current, unless its record is already newer.
 // Once a newer one is current, it's superseded, and only then can it be retired.
+import tasks
+import server/rules
 import server/saved_state
 import server/store
 import ./notes { Key, Number, Version, VersionId }
 import ./refusal { Refusal }
 
 type Versions = store.Table<(Key, Number), Version>
+type Stage = store.Table<(Key, Number), ()>
 
+// The store copies each row that's put, so a version stays in `versions` while its id moves between
+// the stages. A commit then needs no room for a value, which a full shard might not have.
 pub type State {
-  prepared: Versions = store.Table(),
-  current: store.Table<Key, Version> = store.Table(),
-  superseded: Versions = store.Table(),
+  versions: Versions = store.Table(),
+  prepared_ids: Stage = store.Table(),
+  current_numbers: store.Table<Key, Number> = store.Table(),
+  superseded_ids: Stage = store.Table(),
+
+  // Earlier builds saved each version in its stage's table. These are emptied at startup.
+  old_prepared: Versions = store.Table(),
+  old_current: store.Table<Key, Version> = store.Table(),
 }
 
-pub State is store.Tables
+pub State is store.Tables {
+  old_prepared as "prepared"
+  old_current as "current"
+  removed = ["superseded"]  // No read is open at startup, so none of those versions is needed.
+}
 
 pub const database = saved_state.Database<State>.new()
 
@@ -25,39 +39,41 @@ pub State is saved_state.Stored {
   // This runs after every change, and nothing is saved if a rule is broken.
   fn rules(before: State, after: State, edit tx: saved_state.Tx) {
     is_never_edited =
-      after.prepared.all_changes(before.prepared, (_, was, now) => was is none or now is none)
-    kept_unedited = tx.keeps_rule("a prepared version is never edited", is_never_edited)
+      after.versions.all_changes(before.versions, (_, was, now) => was is none or now is none)
+    kept_unedited = tx.keeps_rule("a version is never edited", is_never_edited)
     proved require kept_unedited
 
-    moves_forward = after.current.all_changes(
-      before.current,
-      (_, was, now) => now is some(newer) and newer.number > (was?.number else 0),
+    moves_forward = after.current_numbers.all_changes(
+      before.current_numbers,
+      (_, was, now) => now is some(number) and number > (was else 0),
     )
     kept_forward = tx.keeps_rule("a record only moves forward", moves_forward)
     proved require kept_forward
 
-    are_older = after.superseded.all_changes(
-      before.superseded,
-      ((key, number), _, now) => now is none or number < (after.current.get(key)?.number else 0),
+    are_older = after.superseded_ids.all_changes(
+      before.superseded_ids,
+      ((key, number), _, now) => now is none or number < after.current_number(key),
     )
     kept_older = tx.keeps_rule("a superseded version is older than the current one", are_older)
     proved require kept_older
 
     // So a version that a first read has shown can only leave by being retired.
-    is_replaced_kept = after.current.all_changes(
-      before.current,
-      (key, was, _) => was is none or after.superseded.get((key, was?.number else 0)) == was,
+    is_replaced_kept = after.current_numbers.all_changes(
+      before.current_numbers,
+      (key, was, _) => was is none or after.superseded_ids.has((key, was else 0)),
     )
     kept_replaced = tx.keeps_rule("a version that's replaced is superseded", is_replaced_kept)
     proved require kept_replaced
 
-    are_numbered = has_own_numbers(before.prepared, after.prepared)
-      and has_own_numbers(before.superseded, after.superseded)
+    are_numbered = after.versions.all_changes(
+      before.versions,
+      ((_, number), _, now) => now is none or now?.number == number,
+    )
     kept_numbered = tx.keeps_rule("a version is stored under its own number", are_numbered)
     proved require kept_numbered
 
     have_one_stage = has_one_stage_each(before, after)
-    tx.guard_rule("a version is at one stage only", have_one_stage)
+    tx.guard_rule("a version has one stage for as long as it's held", have_one_stage)
 
     if not tx.skips_proof {
       // That rule depends on rows that the change didn't touch, so its proof goes by `is_valid`.
@@ -67,37 +83,43 @@ pub State is saved_state.Stored {
   }
 }
 
-fn has_own_numbers(before: Versions, after: Versions) -> Bool {
-  after.all_changes(before, ((_, number), _, now) => now is none or now?.number == number)
-}
-
 fn has_one_stage_each(before: State, after: State) -> Bool {
-  after.prepared.all_changes(before.prepared, (place, _, _) => after.stage_count(place) <= 1)
-    and after.superseded.all_changes(
-      before.superseded,
-      (place, _, _) => after.stage_count(place) <= 1,
+  after.versions.all_changes(before.versions, (place, _, _) => after.is_staged(place))
+    and after.prepared_ids.all_changes(before.prepared_ids, (place, _, _) => after.is_staged(place))
+    and after.superseded_ids.all_changes(
+      before.superseded_ids,
+      (place, _, _) => after.is_staged(place),
     )
-    and after.current.all_changes(
-      before.current,
-      (key, _, now) => after.stage_count((key, now?.number else 0)) <= 1,
+    and after.current_numbers.all_changes(
+      before.current_numbers,
+      (key, _, now) => after.is_staged((key, now else 0)),
     )
 }
 
-fn State.stage_count(self, place: (Key, Number)) -> Int {
-  is_current = @current.read(place.0, version => version.number) == place.1
-  [@prepared.has(place), is_current, @superseded.has(place)].count(is_at_stage => is_at_stage)
+// A version that's held is at one stage, and any other is at none.
+fn State.is_staged(self, place: (Key, Number)) -> Bool {
+  stages = [
+    @prepared_ids.has(place),
+    @current_numbers.get(place.0) == place.1,
+    @superseded_ids.has(place),
+  ]
+  stages.count(is_at_stage => is_at_stage) == if @versions.has(place) { 1 } else { 0 }
 }
 
 // What the rules add up to for the whole store. It's true of a new one, and after every change.
 pub spec fn State.is_valid(self) -> Bool {
   every place: (Key, Number) {
     (key, number) = place
-    current_number = @current.row(key)?.number else 0
-    prepared = @prepared.row(place)
-    superseded = @superseded.row(place)
-    (prepared is none or superseded is none)
-      and (prepared is none or (prepared?.number == number and number != current_number))
-      and (superseded is none or (superseded?.number == number and number < current_number))
+    is_prepared = @prepared_ids.row(place) is not none
+    is_current = @current_numbers.row(key) == number
+    is_superseded = @superseded_ids.row(place) is not none
+    (if @versions.row(place) is some(version) {
+      version.number == number and (is_prepared or is_current or is_superseded)
+    } else {
+      not (is_prepared or is_current or is_superseded)
+    })
+      and not (is_prepared and (is_current or is_superseded))
+      and (not is_superseded or number < (@current_numbers.row(key) else 0))
   }
 }
 
@@ -105,61 +127,55 @@ pub proof fn new_state_is_valid() { claim State {}.is_valid() }
 
 // No record is older than it was in `earlier`. Each change keeps this, and so any run of them does.
 pub spec fn State.is_as_new_as(self, earlier: State) -> Bool {
-  every key: Key {
-    (@current.row(key)?.number else 0) >= (earlier.current.row(key)?.number else 0)
-  }
+  every key: Key { @current_number(key) >= earlier.current_number(key) }
 }
 
 // ## Reading
 
+fn State.current_number(self, key: Key) -> Number { @current_numbers.get(key) else 0 }
+
 // Returns the newest version that has been committed.
 pub fn State.first_read(self, key: Key) -> Version? {
-  claim result == @current.row(key)
+  claim result
+    == if @current_numbers.row(key) is some(number) { @versions.row((key, number)) } else { none }
+  claim if @is_valid() { (result?.number else 0) == @current_number(key) }
 
   // It's never one that's only prepared.
   claim if @is_valid() and result is some(version) {
     not @is_pending(VersionId { key, number: version.number })
   }
 
-  @current.get(key)
+  @versions.get((key, try @current_numbers.get(key)))
 }
 
 // Returns the version with that number, at whatever stage it is.
 pub fn State.fetch(self, id: VersionId) -> Version? {
   // It finds every version that the shard holds, and never gives another in its place.
-  claim (result is not none)
-    == (@is_pending(id) or @is_superseded(id) or @first_read(id.key)?.number == id.number)
+  claim result == @versions.row((id.key, id.number))
+  claim if @is_valid() {
+    (result is not none)
+      == (@is_pending(id) or @is_superseded(id) or @current_numbers.row(id.key) == id.number)
+  }
+
   claim if @is_valid() and result is some(version) { version.number == id.number }
 
-  if @prepared.get((id.key, id.number)) is some(version) { return version }
-  if @current.get(id.key) is some(version) and version.number == id.number { return version }
-  @superseded.get((id.key, id.number))
+  @versions.get((id.key, id.number))
 }
 
 // Returns what `fetch` does, but as the store's own row, which takes no more memory to hold on to.
 pub fn State.share(self, id: VersionId) -> Frozen<Version>? {
-  if shared_row(copy @prepared, (id.key, id.number)) is some(version) { return version }
-  if shared_row(copy @current, id.key) is some(version) and version.number == id.number {
-    return version
-  }
+  // A table only gives up a row uncopied when it's removed, so this removes it from a scratch copy
+  // of the table. That copy is cheap, since the two share their rows.
+  var scratch = copy @versions
 
-  shared_row(copy @superseded, (id.key, id.number))
-}
-
-// A table only gives up a row uncopied when it's removed, so this removes it from a scratch copy of
-// the table. That copy is cheap, since the two share their rows.
-fn shared_row<K: store.SavedKey>(
-  take scratch: store.Table<K, Version>,
-  key: K,
-) -> Frozen<Version>? {
   // allow(lost-edit): The row has to stay in the real table.
-  scratch.remove_range(:exactly(key)).first()?.1
+  scratch.remove_range(:exactly((id.key, id.number))).first()?.1
 }
 
 // ## Writing
 
 spec fn State.is_pending(self, id: VersionId) -> Bool {
-  @prepared.row((id.key, id.number)) is not none
+  @prepared_ids.row((id.key, id.number)) is not none
 }
 
 // Repeating a prepare changes nothing, even after its commit.
@@ -167,7 +183,10 @@ pub fn State.prepare(edit self, key: Key, version: Version) fails Refusal {
   spec id = VersionId { key, number: version.number }
 
   // A prepared version stays out of first reads, but can be fetched by number.
-  claim every any_key: Key { @first_read(any_key) == (old self).first_read(any_key) }
+  claim if (old self).is_valid() {
+    every any_key: Key { @first_read(any_key) == (old self).first_read(any_key) }
+  }
+
   claim if succeeds { @fetch(id) == version }
 
   // A new version is pending, and one that has been committed doesn't become so again.
@@ -181,7 +200,10 @@ pub fn State.prepare(edit self, key: Key, version: Version) fails Refusal {
   claim every other: VersionId { other == id or @fetch(other) == (old self).fetch(other) }
 
   match @fetch(VersionId { key, number: version.number }) {
-    none => @prepared.insert((key, version.number), version)
+    none => {
+      @versions.insert((key, version.number), version)
+      @prepared_ids.put((key, version.number), ())
+    }
     some(held) => if held != version { fail Refusal.conflict }
   }
 }
@@ -189,7 +211,7 @@ pub fn State.prepare(edit self, key: Key, version: Version) fails Refusal {
 // Returns the number that the record is at afterward. A commit succeeds if the record has already
 // reached or passed it, so it's safe to repeat however late.
 pub fn State.commit(edit self, id: VersionId) -> Number fails Refusal {
-  spec was_at = (old self).first_read(id.key)?.number else 0
+  spec was_at = (old self).current_number(id.key)
 
   // The record moves to this version if it's newer, and otherwise stays as it was.
   claim succeeds == (id.number <= was_at or (old self).is_pending(id))
@@ -205,7 +227,7 @@ pub fn State.commit(edit self, id: VersionId) -> Number fails Refusal {
 
   // However late or often it arrives, it's answered with the number that a first read now gets.
   claim if succeeds {
-    result == max(was_at, id.number) and result == (@first_read(id.key)?.number else 0)
+    result == max(was_at, id.number) and result == @current_number(id.key)
   } else {
     fails :missing and identical(self, old self)
   }
@@ -216,28 +238,24 @@ pub fn State.commit(edit self, id: VersionId) -> Number fails Refusal {
     other == id or @is_pending(other) == (old self).is_pending(other)
   }
 
-  // A commit never takes away a version that a reader could have fetched.
-  claim every other: VersionId { @fetch(other) == (old self).fetch(other) }
+  // A commit neither stores a version nor takes one away.
+  claim identical(@versions, old @versions)
 
-  current = @current.get(id.key)
-  current_number = current?.number else 0
+  current_number = @current_number(id.key)
   if id.number == current_number { return current_number }
-  version = @prepared.get((id.key, id.number)) else {
+  if not @prepared_ids.has((id.key, id.number)) {
     if id.number > current_number { fail Refusal.missing }
     return current_number
   }
 
-  // The panic is only for damaged data, since no valid state reaches it.
-  prove if (old self).is_valid() { version.number == id.number }
-  if version.number != id.number { panic("a version is stored under its own number") }
-  @prepared.remove((id.key, id.number))
+  @prepared_ids.remove((id.key, id.number))
   if id.number < current_number {
-    @superseded.put((id.key, id.number), version)
+    @superseded_ids.put((id.key, id.number), ())
     return current_number
   }
 
-  if current is some(older) { @superseded.put((id.key, older.number), older) }
-  @current.put(id.key, version)
+  if @current_numbers.has(id.key) { @superseded_ids.put((id.key, current_number), ()) }
+  @current_numbers.put(id.key, id.number)
   id.number
 }
 
@@ -249,49 +267,67 @@ pub fn State.abort(edit self, id: VersionId) fails Refusal {
   }
 
   // Only a prepared version can be aborted, so nothing that a first read has shown is lost.
-  claim succeeds == (old @prepared).has((id.key, id.number))
-  claim identical(@current, old @current) and identical(@superseded, old @superseded)
-  claim not @prepared.has((id.key, id.number))
-  claim @prepared.differs_only_at(old @prepared, (id.key, id.number))
+  claim succeeds == (old @prepared_ids).has((id.key, id.number))
+  claim identical(@current_numbers, old @current_numbers)
+    and identical(@superseded_ids, old @superseded_ids)
+  claim not @prepared_ids.has((id.key, id.number))
+  claim @prepared_ids.differs_only_at(old @prepared_ids, (id.key, id.number))
+  claim @versions.differs_only_at(old @versions, (id.key, id.number))
+  claim @fetch(id) == if succeeds { none } else { (old self).fetch(id) }
 
-  if not @prepared.has((id.key, id.number)) {
+  if not @prepared_ids.has((id.key, id.number)) {
     fail if @fetch(id) is none { Refusal.missing } else { Refusal.committed }
   }
 
-  @prepared.remove((id.key, id.number))
+  @prepared_ids.remove((id.key, id.number))
+  @versions.remove((id.key, id.number))
 }
 
 pub fn State.prepared_after(self, last: VersionId?, limit: PageSize) -> List<VersionId> {
-  claim is_page(result, @prepared, last, limit)
+  claim is_page(result, @prepared_ids, last, limit)
 
-  ids_after(@prepared, last, limit)
+  ids_after(@prepared_ids, last, limit)
 }
 
 // ## Retiring
 
 pub spec fn State.is_superseded(self, id: VersionId) -> Bool {
-  @superseded.row((id.key, id.number)) is not none
+  @superseded_ids.row((id.key, id.number)) is not none
 }
 
 pub fn State.superseded_after(self, last: VersionId?, limit: PageSize) -> List<VersionId> {
-  claim is_page(result, @superseded, last, limit)
+  claim is_page(result, @superseded_ids, last, limit)
 
-  ids_after(@superseded, last, limit)
+  ids_after(@superseded_ids, last, limit)
 }
 
 pub fn State.retire(edit self, ids: [VersionId]) {
   // Current and prepared versions are never retired, and nor is one that wasn't listed.
-  claim identical(@current, old @current) and identical(@prepared, old @prepared)
-  claim every other: VersionId { ids.has(other) or @fetch(other) == (old self).fetch(other) }
+  claim identical(@current_numbers, old @current_numbers)
+    and identical(@prepared_ids, old @prepared_ids)
+  claim @has_retired(ids, old self)
 
-  // The listed versions go, and nothing is added.
-  claim every id in ids { @superseded.row((id.key, id.number)) is none }
-  claim every place: (Key, Number) {
-    @superseded.row(place) is none
-      or identical(@superseded.row(place), (old @superseded).row(place))
+  for at, id in ids {
+    invariant @has_retired(ids[..at], old self)
+
+    if @superseded_ids.has((id.key, id.number)) {
+      @superseded_ids.remove((id.key, id.number))
+      @versions.remove((id.key, id.number))
+    }
   }
+}
 
-  for id in ids { @superseded.remove((id.key, id.number)) }
+// The listed versions that were superseded are gone, and the rest are as they were.
+spec fn State.has_retired(self, ids: [VersionId], before: State) -> Bool {
+  every place: (Key, Number) {
+    id = VersionId { key: place.0, number: place.1 }
+    if ids.has(id) and before.is_superseded(id) {
+      @superseded_ids.row(place) is none and @versions.row(place) is none
+    } else {
+      identical(@superseded_ids.row(place), before.superseded_ids.row(place))
+        and identical(@versions.row(place), before.versions.row(place))
+    }
+  }
 }
 
 // ## Paging
@@ -303,16 +339,16 @@ spec fn follows(id: VersionId, last: VersionId?) -> Bool {
   if last is some(earlier) { (earlier.key, earlier.number) < (id.key, id.number) } else { true }
 }
 
-// A page has the table's next ids after `last`, in order. It leaves one out only if it's full and
+// A page has the stage's next ids after `last`, in order. It leaves one out only if it's full and
 // that one follows all of it, so going on from the end of each page misses nothing.
-spec fn is_page(page: [VersionId], versions: Versions, last: VersionId?, limit: Int) -> Bool {
+spec fn is_page(page: [VersionId], stage: Stage, last: VersionId?, limit: Int) -> Bool {
   page.size <= limit
     and (every id in page {
-      versions.row((id.key, id.number)) is not none and follows(id, last)
+      stage.row((id.key, id.number)) is not none and follows(id, last)
     })
     and (every i in 1..page.size { follows(page[i], page[i - 1]) })
     and every id: VersionId {
-      if versions.row((id.key, id.number)) is not none and follows(id, last) {
+      if stage.row((id.key, id.number)) is not none and follows(id, last) {
         page.has(id) or (page.size == limit and follows(id, page.last()))
       } else {
         true
@@ -320,10 +356,37 @@ spec fn is_page(page: [VersionId], versions: Versions, last: VersionId?, limit: 
     }
 }
 
-fn ids_after(versions: Versions, last: VersionId?, limit: PageSize) -> List<VersionId> {
-  claim is_page(result, versions, last, limit)
+fn ids_after(stage: Stage, last: VersionId?, limit: PageSize) -> List<VersionId> {
+  claim is_page(result, stage, last, limit)
 
-  var walk = versions.all()
+  var walk = stage.all()
   if last is some(id) { walk = walk.after((id.key, id.number)) }
   walk.limit(limit).keys().map(((key, number)) => VersionId { key, number })
+}
+
+// ## Data that earlier builds saved
+
+const moves_at_once = 16  // so that they share their waits for the disk
+
+// Each version moves in a change of its own, so after a crash the next start moves the rest.
+pub fn move_old_versions() {
+  while database.state().old_prepared.size() + database.state().old_current.size() > 0 {
+    _ = tasks.map_index(moves_at_once, _ => {
+      database.change(rules.no_caller(), (state, tx) => {
+        tx.allow_when_full()
+        state.move_old_version() catch _ { panic("an old version isn't in the new tables yet") }
+      })
+    })
+  }
+}
+
+fn State.move_old_version(edit self) fails Refusal {
+  if @old_prepared.all().limit(1).to_list().first() is some((place, version)) {
+    @old_prepared.remove(place)
+    @prepare(place.0, version)
+  } else if @old_current.all().limit(1).to_list().first() is some((key, version)) {
+    @old_current.remove(key)
+    @prepare(key, version)
+    _ = @commit(VersionId { key, number: version.number })
+  }
 }

@@ -17,49 +17,60 @@ fn rule_broken_by(make_edit: fn(edit State) fails Refusal) -> Text? {
 test "a record can only move forward" {
   rule = "a record only moves forward"
   expect rule_broken_by(state => { _ = state.commit(VersionId { key: "a", number: 3 }) }) is none
-  expect rule_broken_by(state => state.current.put("a", version(1))) == rule
-  expect rule_broken_by(state => state.current.put("a", Version { ..version(2), value: "other" }))
-    == rule
-  expect rule_broken_by(state => state.current.remove("a")) == rule
+  expect rule_broken_by(state => state.current_numbers.put("a", 1)) == rule
+  expect rule_broken_by(state => state.current_numbers.remove("a")) == rule
 }
 
-test "a prepared version can't be edited" {
+test "a version can't be edited" {
   expect rule_broken_by(state => state.prepare("a", version(4))) is none
-  expect rule_broken_by(state => state.prepared.put(("a", 3), Version { ..version(3), value: "x" }))
-    == "a prepared version is never edited"
+  number = each(2, 3)
+  edited = Version { ..version(number), value: "other" }
+  expect rule_broken_by(state => state.versions.put(("a", number), edited))
+    == "a version is never edited"
 }
 
 test "only an older version can be put up for retirement" {
-  expect rule_broken_by(state => state.superseded.put(("a", 1), version(1))) is none
-  expect rule_broken_by(state => state.superseded.put(("a", 2), version(2)))
+  expect rule_broken_by(state => {
+    state.versions.put(("a", 1), version(1))
+    state.superseded_ids.put(("a", 1), ())
+  }) is none
+
+  expect rule_broken_by(state => state.superseded_ids.put(("a", 2), ()))
     == "a superseded version is older than the current one"
 }
 
 test "a version that's replaced has to be kept for readers" {
-  expect rule_broken_by(state => state.current.put("a", version(4)))
+  expect rule_broken_by(state => state.current_numbers.put("a", 4))
     == "a version that's replaced is superseded"
 }
 
 test "a version can only be stored under its own number" {
-  rule = "a version is stored under its own number"
-  expect rule_broken_by(state => state.prepared.put(("a", 4), version(5))) == rule
-  expect rule_broken_by(state => state.superseded.put(("a", 1), version(5))) == rule
+  expect rule_broken_by(state => state.versions.put(("a", each(1, 4)), version(5)))
+    == "a version is stored under its own number"
 }
 
+const stage_rule = "a version has one stage for as long as it's held"
+
 test "a version can't be at two stages" {
-  rule = "a version is at one stage only"
-  expect rule_broken_by(state => state.prepared.put(("a", 2), version(2))) == rule
+  expect rule_broken_by(state => state.prepared_ids.put(("a", 2), ())) == stage_rule
 
   // These are commits, one late and one on time, that leave their versions pending.
   expect rule_broken_by(state => {
-    state.prepared.put(("a", 1), version(1))
-    state.superseded.put(("a", 1), version(1))
-  }) == rule
+    state.versions.put(("a", 1), version(1))
+    state.prepared_ids.put(("a", 1), ())
+    state.superseded_ids.put(("a", 1), ())
+  }) == stage_rule
 
   expect rule_broken_by(state => {
-    state.superseded.put(("a", 2), version(2))
-    state.current.put("a", version(3))
-  }) == rule
+    state.superseded_ids.put(("a", 2), ())
+    state.current_numbers.put("a", 3)
+  }) == stage_rule
+}
+
+test "a version and its stage can't outlast each other" {
+  expect rule_broken_by(state => state.versions.remove(("a", each(2, 3)))) == stage_rule
+  expect rule_broken_by(state => state.prepared_ids.remove(("a", 3))) == stage_rule
+  expect rule_broken_by(state => state.current_numbers.put("b", 1)) == stage_rule
 }
 
 test "superseded versions are listed a page at a time" {

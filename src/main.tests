@@ -128,6 +128,14 @@ test "a reader doesn't wait for a commit that's being saved" {
   })
 }
 
+test "a read's reply isn't held up by a write that follows it on the same connection" {
+  with_server(() => {
+    write("a@1", "one")
+    set_disk_fault(:slow(3s))
+    expect write_bytes("both", "OPEN\nGET a\nPREPARE b@1 x\n", 1s).bytes() == "OK\nOK a@1 one\n"
+  })
+}
+
 test "a repeated commit isn't confirmed until the first one is on disk" {
   with_server(() => {
     expect send("writer", "PREPARE a@1 one") == "OK"

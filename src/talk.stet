@@ -28,6 +28,11 @@ pub const options: listener.Options = listener.Options {
 }
 
 pub fn handle_connection(edit connection: listener.Connection) {
+  // No reply is still held back when the connection begins to wait for the disk.
+  claim before saved_state.Database.change(_, _, _) {
+    after listener.Connection.send(_, _) returned _ { listener.Connection.flush returned _ }
+  }
+
   var open_read: OpenRead? = none
   loop {
     connection.mark_idle()  // A shutdown doesn't wait for a connection that is between requests.

@@ -37,11 +37,12 @@ pub fn handle_connection(edit connection: listener.Connection) {
   loop {
     connection.mark_idle()  // A shutdown doesn't wait for a connection that is between requests.
     line = connection.read_line(protocol.max_line_size)
-    reply = respond(line, edit open_read) catch e {
+    reply = respond(edit connection, line, edit open_read) catch e {
       match e {
         // The client may be speaking another protocol, so its later lines mustn't run as commands.
         Refusal(:unknown) => return connection.send("ERR unknown\n")
         Refusal(reason) => :line("ERR {reason.name}")
+        listener.EndReason(reason) => fail reason
         error.Error(failure) => {
           Log.line("can't save a change: {failure}")
           is_full = failure.status == 507 and failure.had_no_effect()
@@ -76,9 +77,12 @@ fn version_reply(key: Key, found: Version?) -> Reply {
   :line(protocol.version_reply(key, found))
 }
 
-fn respond(line: [u8], edit open_read: OpenRead?) -> Reply {
+fn respond(edit connection: listener.Connection, line: [u8], edit open_read: OpenRead?) -> Reply {
   match protocol.parse(line) {
-    :write(request) => :line(save(request))
+    :write(request) => {
+      connection.flush()  // `send` holds replies back while more requests are waiting.
+      :line(save(request))
+    }
     :query(request) => at_once(() => answer(request, edit open_read))
   }
 }

@@ -445,6 +445,10 @@ test "a bad argument is refused, and a line that isn't a command closes the conn
   })
 }
 
+test "a value may be an HTTP version, even in a connection's first request" {
+  with_server(() => { expect send("writer", "PREPARE gateway@1 HTTP/1.1") == "OK" })
+}
+
 // Asks for a@1 and leaves the reply unread. The value is far more than a connection buffers.
 fn stall_on_a_long_value(connection: Str) -> Text {
   value = "v".repeat(200_000)

@@ -4,6 +4,7 @@ import server/scenarios {
   checkpoint, close, power_loss, read_file_bytes, send_sigterm, set_disk_fault, start, wait,
   write_bytes, write_bytes_until,
 }
+import ./notes { Key, Version }
 
 with scenarios
 
@@ -447,6 +448,36 @@ test "a bad argument is refused, and a line that isn't a command closes the conn
 
 test "a value may be an HTTP version, even in a connection's first request" {
   with_server(() => { expect send("writer", "PREPARE gateway@1 HTTP/1.1") == "OK" })
+}
+
+const lookalikes: List<Text> = [
+  "HTTP/1.0",
+  "HTTP/1.1",
+  "HTTP/2",
+  "HTTP/",
+  "GET / HTTP/1.1",
+  "RTSP/1.0",
+  "\u{16}\u{3}\u{1}",
+]
+
+test "a connection can begin by preparing any version" (key: Key, version: Version, pick: u8) {
+  value = lookalikes.get(pick % 8) else version.value
+  note = "k{key.first_bytes(99)}@{version.number}{version.others.map(other => "+{other}").join("")}"
+  with_server(() => {
+    expect send("writer", "PREPARE {note} {value}") == "OK"
+    expect send("reader", "FETCH {note.cut('+').0}") == "OK {note} {value}"
+  })
+}
+
+// A page can put lines of its own in a request's body, and after DNS rebinding it can choose the
+// method too.
+test "a web page can't make its visitor's browser change anything" {
+  opening = each("POST /", "GET /", "GET /a", "PREPARE /a@1")
+  with_server(() => {
+    request = "{opening} HTTP/1.1\r\nHost: shard\r\n\r\nPREPARE b@1 x\n"
+    expect write_bytes("browser", request, 1s).is_closed()
+    expect send("rescuer", "PENDING") == "OK"
+  })
 }
 
 // Asks for a@1 and leaves the reply unread. The value is far more than a connection buffers.

@@ -31,6 +31,8 @@
 - All versions are held in memory as well as on disk. When memory is short, prepares get `ERR full`,
   and so does a read's 21st record. Commits, aborts and smaller reads go on. A very large CHECK may
   lose its own connection.
+- A connection whose first line could be a browser's gets `ERR unknown`. So to prepare the value
+  `HTTP/1.1` for a key that begins with `/`, send any other request first.
 - A connection is closed after ten minutes of silence, if one request takes a minute to arrive, or if
   its client takes none of a reply for a minute. Until then a long value that it's being sent stays
   in memory, even if its version is retired or aborted.

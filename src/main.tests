@@ -469,6 +469,12 @@ test "a connection can begin by preparing any version" (key: Key, version: Versi
   })
 }
 
+test "only a first line is taken for a browser's" {
+  with_server(() => {
+    expect send("writer", "CLOSE\nPREPARE /a@1 HTTP/1.1") == "OK\nOK"
+  })
+}
+
 // A page can put lines of its own in a request's body, and after DNS rebinding it can choose the
 // method too.
 test "a web page can't make its visitor's browser change anything" {

@@ -36,6 +36,13 @@ pub fn parse(line: [u8]) -> Request fails Refusal {
   }
 }
 
+// A web page can make its visitor's browser begin a connection like this, as in
+// "PREPARE /a@1 HTTP/1.1". Nothing else that a browser begins with is a command.
+pub fn is_from_browser(line: [u8]) -> Bool {
+  (target, version) = (line.cut(' ').1 else return false).cut(' ')
+  target.starts_with("/") and version == "HTTP/1.1".bytes
+}
+
 fn required(arguments: [u8]?) -> Str { arguments?.utf8() else fail Refusal.bad }
 
 fn parse_prepare(arguments: Str) -> Write {

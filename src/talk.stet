@@ -23,6 +23,7 @@ pub const options: listener.Options = listener.Options {
   idle_timeout: 10m,
   request_read_timeout: 60s,
   shutdown_timeout: 4s,
+  http: true,  // The listener would take a prepare of "HTTP/2" for a browser, so we check instead.
   files_per_connection: 0,
   memory_per_connection: 3 << 19,  // the largest reply, and the pins of the largest read
 }
@@ -33,10 +34,13 @@ pub fn handle_connection(edit connection: listener.Connection) {
     after listener.Connection.send(_, _) returned _ { listener.Connection.flush returned _ }
   }
 
-  var open_read: OpenRead? = none
+  var open_read: OpenRead? = none, is_first = true
   loop {
     connection.mark_idle()  // A shutdown doesn't wait for a connection that is between requests.
     line = connection.read_line(protocol.max_line_size)
+    if is_first and protocol.is_from_browser(line) { return connection.send("ERR unknown\n") }
+    is_first = false
+
     reply = respond(edit connection, line, edit open_read) catch e {
       match e {
         // The client may be speaking another protocol, so its later lines mustn't run as commands.

@@ -311,6 +311,18 @@ fn a_full_shard_takes_many_commits_at_once() {
   shard.stop()
 }
 
+// Once it's full, a shard of this size won't let one connection copy 1 MiB.
+fn a_small_full_shard_serves_a_long_value() {
+  shard = start_shard(10, memory: "48M")
+  var client = shard.connect()
+  value = "v".repeat(1 << 20)
+  client.must_get("PREPARE long@1 {value}", "OK")
+  _ = client.fill_with("v".repeat(30_000))
+  var reader = shard.connect()
+  reader.must_get("FETCH long@1", "OK long@1 {value}")
+  shard.stop()
+}
+
 fn main() {
   confirmed_writes_survive_a_kill()
   readers_never_see_half_an_update()
@@ -320,4 +332,5 @@ fn main() {
   stalled_readers_hold_up_nobody_on_a_full_shard()
   a_full_shard_commits_what_stalled_readers_are_fetching()
   a_full_shard_takes_many_commits_at_once()
+  a_small_full_shard_serves_a_long_value()
 }

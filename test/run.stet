@@ -311,15 +311,39 @@ fn a_full_shard_takes_many_commits_at_once() {
   shard.stop()
 }
 
-// Once it's full, a shard of this size won't let one connection copy 1 MiB.
-fn a_small_full_shard_serves_a_long_value() {
+// Once it's full, a shard of this size won't let a new connection copy 1 MiB. So this tries each
+// request but PREPARE on a long value at each stage, and none of them may need room for it.
+fn a_small_full_shard_serves_long_values() {
   shard = start_shard(10, memory: "48M")
-  var client = shard.connect()
+  var holder = shard.connect()
   value = "v".repeat(1 << 20)
-  client.must_get("PREPARE long@1 {value}", "OK")
-  _ = client.fill_with("v".repeat(30_000))
-  var reader = shard.connect()
-  reader.must_get("FETCH long@1", "OK long@1 {value}")
+  holder.must_get("OPEN", "OK")
+  holder.must_get("GET long", "OK long@0")
+  for number in 1..=5 { holder.must_get("PREPARE long@{number} {value}", "OK") }
+  for number in [1, 3] { holder.must_get("COMMIT long@{number}", "OK long@{number}") }
+
+  steps: List<(Text, Text)> = [
+    ("FETCH long@1", "OK long@1 {value}"),
+    ("FETCH long@2", "OK long@2 {value}"),
+    ("FETCH long@3", "OK long@3 {value}"),
+    ("GET long", "OK long@3 {value}"),
+    ("ABORT long@1", "ERR committed"),
+    ("ABORT long@3", "ERR committed"),
+    ("COMMIT long@1", "OK long@3"),
+    ("COMMIT long@2", "OK long@3"),
+    ("COMMIT long@4", "OK long@4"),
+    ("ABORT long@5", "OK"),
+  ]
+  _ = holder.fill_with("v".repeat(30_000))
+  for (request, reply) in steps {
+    var client = shard.connect()
+    client.must_get("OPEN", "OK")
+    client.must_get(request, reply)
+  }
+
+  _ = holder.fill_with("v".repeat(30_000))
+  holder.must_get("CLOSE", "OK")
+  for id in ["long@1", "long@2", "long@3"] { holder.wait_until_retired(id) }
   shard.stop()
 }
 
@@ -332,5 +356,5 @@ fn main() {
   stalled_readers_hold_up_nobody_on_a_full_shard()
   a_full_shard_commits_what_stalled_readers_are_fetching()
   a_full_shard_takes_many_commits_at_once()
-  a_small_full_shard_serves_a_long_value()
+  a_small_full_shard_serves_long_values()
 }

@@ -32,7 +32,7 @@ pub fn open() -> OpenRead {
 }
 
 // Makes a first read. If it's repeated, the earlier pin stays, since the reader may use either.
-pub fn OpenRead.get(edit self, key: Key) -> Version? fails Refusal {
+pub fn OpenRead.get(edit self, key: Key) -> Frozen<Version>? fails Refusal {
   // It gets what has been committed, and only while the read's pins still count.
   claim if succeeds {
     any saved_state.Database<State>.state(_) returned state { result == state.first_read(key) }
@@ -72,11 +72,11 @@ pub fn OpenRead.get(edit self, key: Key) -> Version? fails Refusal {
 }
 
 // No other task runs during `work`, since code in it that might wait doesn't compile.
-pub fn without_waiting(work: nonblocking fn() -> Version?) -> Version? { work() }
+pub fn without_waiting(work: nonblocking fn() -> Frozen<Version>?) -> Frozen<Version>? { work() }
 
 // ## What a read's pins keep
 
-pub spec fn pin_for(found: Version?, expires: MonotonicTime) -> Pin {
+pub spec fn pin_for(found: Frozen<Version>?, expires: MonotonicTime) -> Pin {
   Pin { seen: found?.number else 0, expires }
 }
 
@@ -85,7 +85,7 @@ pub spec fn pin_for(found: Version?, expires: MonotonicTime) -> Pin {
 pub proof fn fetches_are_needed(
   gathered: [Note],
   id: VersionId,
-  found: Version?,
+  found: Frozen<Version>?,
   open_read: OpenRead,
   pins: Pins,
   now: MonotonicTime,

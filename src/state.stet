@@ -9,19 +9,18 @@ import server/store
 import ./notes { Key, Number, Version, VersionId }
 import ./refusal { Refusal }
 
-type Versions = store.Table<(Key, Number), Version>
 type Stage = store.Table<(Key, Number), ()>
 
-// The store copies each row that's put, so a version stays in `versions` while its id moves between
-// the stages. A commit then needs no room for a value, which a full shard might not have.
+// A full shard may have no room to copy a value. So each version is Frozen, and a lookup shares it.
+// The store still copies any row that's put, so it stays where it is while its id changes stage.
 pub type State {
-  versions: Versions = store.Table(),
+  versions: store.Table<(Key, Number), Frozen<Version>> = store.Table(),
   prepared_ids: Stage = store.Table(),
   current_numbers: store.Table<Key, Number> = store.Table(),
   superseded_ids: Stage = store.Table(),
 
   // Earlier builds saved each version in its stage's table. These are emptied at startup.
-  old_prepared: Versions = store.Table(),
+  old_prepared: store.Table<(Key, Number), Version> = store.Table(),
   old_current: store.Table<Key, Version> = store.Table(),
 }
 
@@ -135,7 +134,7 @@ pub spec fn State.is_as_new_as(self, earlier: State) -> Bool {
 fn State.current_number(self, key: Key) -> Number { @current_numbers.get(key) else 0 }
 
 // Returns the newest version that has been committed.
-pub fn State.first_read(self, key: Key) -> Version? {
+pub fn State.first_read(self, key: Key) -> Frozen<Version>? {
   claim result
     == if @current_numbers.row(key) is some(number) { @versions.row((key, number)) } else { none }
   claim if @is_valid() { (result?.number else 0) == @current_number(key) }
@@ -149,7 +148,7 @@ pub fn State.first_read(self, key: Key) -> Version? {
 }
 
 // Returns the version with that number, at whatever stage it is.
-pub fn State.fetch(self, id: VersionId) -> Version? {
+pub fn State.fetch(self, id: VersionId) -> Frozen<Version>? {
   // It finds every version that the shard holds, and never gives another in its place.
   claim result == @versions.row((id.key, id.number))
   claim if @is_valid() {
@@ -160,16 +159,6 @@ pub fn State.fetch(self, id: VersionId) -> Version? {
   claim if @is_valid() and result is some(version) { version.number == id.number }
 
   @versions.get((id.key, id.number))
-}
-
-// Returns what `fetch` does, but as the store's own row, which takes no more memory to hold on to.
-pub fn State.share(self, id: VersionId) -> Frozen<Version>? {
-  // A table only gives up a row uncopied when it's removed, so this removes it from a scratch copy
-  // of the table. That copy is cheap, since the two share their rows.
-  var scratch = copy @versions
-
-  // allow(lost-edit): The row has to stay in the real table.
-  scratch.remove_range(:exactly((id.key, id.number))).first()?.1
 }
 
 // ## Writing
@@ -187,7 +176,7 @@ pub fn State.prepare(edit self, key: Key, version: Version) fails Refusal {
     every any_key: Key { @first_read(any_key) == (old self).first_read(any_key) }
   }
 
-  claim if succeeds { @fetch(id) == version }
+  claim if succeeds { @fetch(id) == Frozen.of(version) }
 
   // A new version is pending, and one that has been committed doesn't become so again.
   claim every any_id: VersionId {
@@ -196,15 +185,15 @@ pub fn State.prepare(edit self, key: Key, version: Version) fails Refusal {
   }
 
   // It never replaces another version, and that's the only reason for a refusal.
-  claim fails == ((old self).fetch(id) is some(held) and held != version)
+  claim fails == ((old self).fetch(id) is some(held) and held != Frozen.of(version))
   claim every other: VersionId { other == id or @fetch(other) == (old self).fetch(other) }
 
   match @fetch(VersionId { key, number: version.number }) {
     none => {
-      @versions.insert((key, version.number), version)
+      @versions.insert((key, version.number), Frozen.of(version))
       @prepared_ids.put((key, version.number), ())
     }
-    some(held) => if held != version { fail Refusal.conflict }
+    some(held) => if held.read(it => it != version) { fail Refusal.conflict }
   }
 }
 

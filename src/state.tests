@@ -25,13 +25,13 @@ test "a version can't be edited" {
   expect rule_broken_by(state => state.prepare("a", version(4))) is none
   number = each(2, 3)
   edited = Version { ..version(number), value: "other" }
-  expect rule_broken_by(state => state.versions.put(("a", number), edited))
+  expect rule_broken_by(state => state.versions.put(("a", number), Frozen.of(edited)))
     == "a version is never edited"
 }
 
 test "only an older version can be put up for retirement" {
   expect rule_broken_by(state => {
-    state.versions.put(("a", 1), version(1))
+    state.versions.put(("a", 1), Frozen.of(version(1)))
     state.superseded_ids.put(("a", 1), ())
   }) is none
 
@@ -45,7 +45,7 @@ test "a version that's replaced has to be kept for readers" {
 }
 
 test "a version can only be stored under its own number" {
-  expect rule_broken_by(state => state.versions.put(("a", each(1, 4)), version(5)))
+  expect rule_broken_by(state => state.versions.put(("a", each(1, 4)), Frozen.of(version(5))))
     == "a version is stored under its own number"
 }
 
@@ -56,7 +56,7 @@ test "a version can't be at two stages" {
 
   // These are commits, one late and one on time, that leave their versions pending.
   expect rule_broken_by(state => {
-    state.versions.put(("a", 1), version(1))
+    state.versions.put(("a", 1), Frozen.of(version(1)))
     state.prepared_ids.put(("a", 1), ())
     state.superseded_ids.put(("a", 1), ())
   }) == stage_rule
@@ -87,15 +87,14 @@ test "superseded versions are listed a page at a time" {
   expect state.superseded_after(page.last(), 3) == [VersionId { key: "b", number: 10 }]
 }
 
-test "a shared row is the version that a fetch gets, at any stage, and stays in the store" {
+test "a fetch gets the version with that number, at any stage" {
   var state = State.new()
   for number in [1, 3, 2, 5] { state.prepare("a", version(number)) }
   for number in [1, 3] { _ = state.commit(VersionId { key: "a", number }) }
 
   id = VersionId { key: each("a", "b"), number: each(0..7) }
   held = if id.key == "a" and [1, 2, 3, 5].has(id.number) { some(version(id.number)) } else { none }
-  expect state.share(id)?.into_owned() == held
-  expect state.fetch(id) == held
+  expect state.fetch(id)?.into_owned() == held
 }
 
 type TinyPage = Int where 1 <= it <= 3

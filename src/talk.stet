@@ -6,7 +6,7 @@ import server/listener
 import server/rules
 import server/saved_state
 import ./mending
-import ./notes { Key, Version, VersionId }
+import ./notes { Key, Version }
 import ./protocol { Query, Write }
 import ./reads { OpenRead, SharedPins }
 import ./refusal { Refusal }
@@ -71,14 +71,14 @@ fn send(edit connection: listener.Connection, take reply: Reply) {
   }
 }
 
-fn version_reply(key: Key, found: Version?) -> Reply {
-  if found is some(version) and version.value.size > max_copied_value_size {
-    row = database.state().share(VersionId { key, number: version.number })
-      else panic("the version has only just been read")
+fn version_reply(key: Key, found: Frozen<Version>?) -> Reply {
+  row = found else return :line(protocol.version_reply(key, none))
+  version: Version = row
+  if version.value.size > max_copied_value_size {
     return :long(protocol.reply_before_value(key, version), row)
   }
 
-  :line(protocol.version_reply(key, found))
+  :line(protocol.version_reply(key, version))
 }
 
 fn respond(edit connection: listener.Connection, line: [u8], edit open_read: OpenRead?) -> Reply {

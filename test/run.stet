@@ -347,6 +347,27 @@ fn a_small_full_shard_serves_long_values() {
   shard.stop()
 }
 
+fn a_full_shard_answers_large_requests() {
+  shard = start_shard(11, memory: "128M")
+  var filler = shard.connect()
+  value = "v".repeat(1 << 20)
+  filler.must_get("PREPARE long@1 {value}", "OK")
+  _ = filler.fill_with("v".repeat(30_000))
+
+  names = List.filled_by(99, n => "+k{n}").join("")
+  steps: List<(Text, Text)> = [
+    ("PREPARE long@2 {value}", "ERR full"),
+    ("PREPARE long@1 {value}", "OK"),
+    ("CHECK {List.filled_by(1_000, n => "r{n}@1{names}").join(" ")}", "OK whole"),
+  ]
+  for (request, reply) in steps {
+    var client = shard.connect()
+    client.must_get(request, reply)
+  }
+
+  shard.stop()
+}
+
 fn main() {
   confirmed_writes_survive_a_kill()
   readers_never_see_half_an_update()
@@ -357,4 +378,5 @@ fn main() {
   a_full_shard_commits_what_stalled_readers_are_fetching()
   a_full_shard_takes_many_commits_at_once()
   a_small_full_shard_serves_long_values()
+  a_full_shard_answers_large_requests()
 }

@@ -28,9 +28,9 @@
 - FETCH and CHECK don't need an open read.
 - A second GET of a record in one read gives the newest committed version, which may have changed.
 - Records can't be deleted.
-- All versions are held in memory as well as on disk. When memory is short, prepares get `ERR full`,
-  and so does a read's 21st record. Commits, aborts and smaller reads go on. A very large CHECK may
-  lose its own connection.
+- All versions are held in memory as well as on disk. New prepares get `ERR full` once they take
+  about 70% of it, and above that so does a read's 21st record. Commits, aborts, repeated prepares
+  and smaller reads go on. A large CHECK or PREPARE may still lose its own connection then.
 - A connection whose first line could be a browser's gets `ERR unknown`. So to prepare the value
   `HTTP/1.1` for a key that begins with `/`, send any other request first.
 - A connection is closed after ten minutes of silence, if one request takes a minute to arrive, or if

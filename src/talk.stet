@@ -2,11 +2,12 @@
 // disk, and so never waits for a write.
 import error
 import net
+import server/config
 import server/listener
 import server/rules
 import server/saved_state
 import ./mending
-import ./notes { Key, Version }
+import ./notes { Key, Version, VersionId }
 import ./protocol { Query, Write }
 import ./reads { OpenRead, SharedPins }
 import ./refusal { Refusal }
@@ -114,7 +115,14 @@ fn save(request: Write) -> Text {
 
   match request {
     :prepare(key, version) => {
-      database.change(rules.no_caller(), (state, _) => state.prepare(key, version))
+      // The store's own limit is too late, since by then the runtime stops any large request.
+      has_room = config.has_memory_for_growth(3 * notes.max_value_size)
+      database.change(rules.no_caller(), (state, _) => {
+        is_new = state.fetch(VersionId { key, number: version.number }) is none
+        if is_new and not has_room { fail Refusal.full }
+        state.prepare(key, version)
+      })
+
       "OK"
     }
     :commit(id) => {

@@ -41,6 +41,11 @@ fn Client.ask(edit self, request: Str) -> Text {
   @connection.read_line(2 << 20).utf8_lossy()
 }
 
+fn Shard.ask_once(self, request: Str) -> Text {
+  var client = @connect()
+  client.ask(request)
+}
+
 fn Client.must_get(edit self, request: Str, wanted: Str) {
   reply = @ask(request)
   if reply != wanted {
@@ -211,11 +216,17 @@ fn Client.fill_with(edit self, value: Str) -> Int {
   }
 }
 
+// Prepares stop before memory is as short as it can get, so this test and the one on long values
+// fill a shard and then restart it with less.
 fn a_full_shard_still_serves_reads_and_finishes_updates() {
+  roomier = start_shard(6, memory: "272M")
+  var filler = roomier.connect()
+  value = "v".repeat(1 << 20)
+  prepared = filler.fill_with(value)
+  roomier.stop()
+
   shard = start_shard(6, memory: "256M")
   var writer = shard.connect()
-  value = "v".repeat(1 << 20)
-  prepared = writer.fill_with(value)
 
   var readers = List.filled_by(60, _ => shard.connect())
   for at, edit reader in readers {
@@ -311,15 +322,20 @@ fn a_full_shard_takes_many_commits_at_once() {
   shard.stop()
 }
 
-// Once it's full, a shard of this size won't let a new connection copy 1 MiB. So this tries each
-// request but PREPARE on a long value at each stage, and none of them may need room for it.
+// This shard is so full that it won't let a new connection copy 1 MiB. So this tries each request
+// but PREPARE on a long value at each stage, and none of them may need room for it.
 fn a_small_full_shard_serves_long_values() {
+  roomier = start_shard(10, memory: "59M")
+  var filler = roomier.connect()
+  value = "v".repeat(1 << 20)
+  for number in 1..=5 { filler.must_get("PREPARE long@{number} {value}", "OK") }
+  _ = filler.fill_with("v".repeat(30_000))
+  roomier.stop()
+
   shard = start_shard(10, memory: "48M")
   var holder = shard.connect()
-  value = "v".repeat(1 << 20)
   holder.must_get("OPEN", "OK")
   holder.must_get("GET long", "OK long@0")
-  for number in 1..=5 { holder.must_get("PREPARE long@{number} {value}", "OK") }
   for number in [1, 3] { holder.must_get("COMMIT long@{number}", "OK long@{number}") }
 
   steps: List<(Text, Text)> = [
@@ -334,14 +350,12 @@ fn a_small_full_shard_serves_long_values() {
     ("COMMIT long@4", "OK long@4"),
     ("ABORT long@5", "OK"),
   ]
-  _ = holder.fill_with("v".repeat(30_000))
   for (request, reply) in steps {
     var client = shard.connect()
     client.must_get("OPEN", "OK")
     client.must_get(request, reply)
   }
 
-  _ = holder.fill_with("v".repeat(30_000))
   holder.must_get("CLOSE", "OK")
   for id in ["long@1", "long@2", "long@3"] { holder.wait_until_retired(id) }
   shard.stop()
@@ -354,9 +368,13 @@ fn a_full_shard_answers_large_requests() {
   filler.must_get("PREPARE long@1 {value}", "OK")
   _ = filler.fill_with("v".repeat(30_000))
 
+  // Memory is measured roughly, so there may be room for another.
+  var number = 2
+  while shard.ask_once("PREPARE long@{number} {value}") == "OK" { number += 1 }
+
   names = List.filled_by(99, n => "+k{n}").join("")
   steps: List<(Text, Text)> = [
-    ("PREPARE long@2 {value}", "ERR full"),
+    ("PREPARE long@{number} {value}", "ERR full"),
     ("PREPARE long@1 {value}", "OK"),
     ("CHECK {List.filled_by(1_000, n => "r{n}@1{names}").join(" ")}", "OK whole"),
   ]

@@ -296,9 +296,7 @@ pub fn State.retire(edit self, ids: [VersionId]) {
     and identical(@prepared_ids, old @prepared_ids)
   claim @has_retired(ids, old self)
 
-  for at, id in ids {
-    invariant @has_retired(ids[..at], old self)
-
+  for id in ids {
     if @superseded_ids.has((id.key, id.number)) {
       @superseded_ids.remove((id.key, id.number))
       @versions.remove((id.key, id.number))

@@ -16,9 +16,9 @@
   - If a note leaves out one of its update's records, a torn set can be approved.
 - **Should the order of a note's names matter?** Today a repeated prepare that lists them in another
   order gets `ERR conflict`.
-- **Should large requests queue for memory?** Today one that doesn't fit loses its connection, and
-  changes nothing. On a full 256 MB shard that's a 10 MB CHECK, or some of 25 prepares of 1 MiB that
-  arrive together. A queue would answer them, but slow senders could then hold the others up.
+- **Should large requests queue for memory?** Today one that doesn't fit loses its connection. On a
+  full 256 MB shard that's a 10 MB CHECK, or some of 25 prepares of 1 MiB that arrive together. A
+  queue would answer them, but slow senders could then hold the others up.
 - **Should one read be able to fill a shard?** It keeps every later version of its records for five
   minutes, so with a busy record and long values, writers get `ERR full` until it ends. The
   alternative is to end the oldest reads early.

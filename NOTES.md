@@ -1,27 +1,7 @@
 # Notes
 
 ## Open questions
-- **Who may connect?** The spec names no users, so there's no sign-in and no encryption. Anyone who
-  can reach the port can read and write every record.
-- **Who finishes an update whose writer has died?** A shard can't tell whether it was committed on
-  another, so it keeps a prepared version until someone commits or aborts it. A rescuer can't always
-  tell either: FETCH doesn't give a version's stage, and one that was committed and then retired
-  looks like one that was never prepared. A wrong abort leaves readers unable to mend that update.
-- **Who numbers the updates?** The spec doesn't say, so the writers do. Shards don't talk to each
-  other, so a shard trusts the notes that a reader brings from the others. It trusts writers too:
-  - If two updates share a number, one writer can abort the other's version. A token for each update
-    would prevent that.
-  - A commit of a number far in the future blocks its record for good. Numbers could be limited by
-    the clock, if they're always times.
-  - If a note leaves out one of its update's records, a torn set can be approved.
-- **Should the order of a note's names matter?** Today a repeated prepare that lists them in another
-  order gets `ERR conflict`.
-- **Should large requests queue for memory?** Today one that doesn't fit loses its connection. On a
-  full 256 MB shard that's a 10 MB CHECK, or some of 25 prepares of 1 MiB that arrive together. A
-  queue would answer them, but slow senders could then hold the others up.
-- **Should one read be able to fill a shard?** It keeps every later version of its records for five
-  minutes, so with a busy record and long values, writers get `ERR full` until it ends. The
-  alternative is to end the oldest reads early.
+None.
 
 ## What must always hold
 1. A set that's approved as whole never pairs part of an update with an older version of another
@@ -32,20 +12,40 @@
 5. A version that my open read may need is never retired, and an old one that no read needs is.
 6. A prepare or a commit that was confirmed survives a crash.
 7. As a reader I never wait for a writer, and as a writer I never wait for a reader.
+8. Once a shard has told anyone that a version is committed or aborted, it never says or does the
+   opposite, whatever arrives late and after any crash.
+9. If writers and rescuers follow README.md's procedures, no update is committed in one record and
+   aborted in another, however they race.
+10. A record that's committed over and over, with no read open, doesn't use ever more memory.
 
 ## Other rules
-- A commit of a number below the record's current one gets `OK` even if the shard doesn't hold that
-  version, since it can't tell one that was retired from one that it never had.
-- A prepare that's repeated after its version was retired or aborted counts as new, and is pending
-  until it's committed or aborted again.
-- An abort that's repeated gets `ERR missing`, and so does one of a version that has been retired.
+- Anyone may finish an update. Its lead, the record whose key is first in byte order, decides
+  whether it's committed or aborted, and the other records follow.
+- There's no sign-in and no encryption. Anyone who can reach the port can read and write every record.
+- Writers number their updates and are trusted, and so are the notes that a reader brings.
+- A repeated prepare must give its names in the same order, or it gets `ERR conflict`.
+- An abort is remembered for good, even if its version was never seen. PREPARE and COMMIT of that
+  version then get `ERR aborted`, even if its record is newer.
+- A retired version still counts as committed until it's forgotten. A prepare of it gets `OK` and
+  stores nothing, whatever its note and value are, since there's nothing left to compare them with.
+- A shard remembers the `--remember` versions that it retired last. Those that one sweep retires
+  count in order of key and then number. Once one is forgotten, so is every lower number of its
+  record that's neither held nor remembered, for good.
+- A commit of a forgotten id gets `OK` with the current id. One of a version that was never seen
+  gets `ERR missing`.
+- In an older folder, each number below a record's current one that isn't held is forgotten, and
+  prepared versions are aged from this program's first start there.
+- An age is the whole seconds since the version was first prepared here, by the shard's clock, and
+  is never below 0. Neither a repeated prepare nor a restart resets it.
 - A prepared version is kept even after its record has moved past it.
-- FETCH and CHECK don't need an open read.
+- FETCH, CHECK, PENDING, STALE and STATUS don't need an open read.
 - A second GET of a record in one read gives the newest committed version, which may have changed.
 - Records can't be deleted.
-- All versions are held in memory as well as on disk. Once about 70% of memory is in use, new
-  prepares get `ERR full`, and just above that so does a read's 21st record. Commits, aborts,
-  repeated prepares and smaller reads go on. A large CHECK or PREPARE may lose its own connection.
+- All versions are held in memory as well as on disk. Once about 70% of memory is in use, a prepare
+  or an abort of a version that was never seen gets `ERR full`, and just above that so does a read's
+  21st record. Commits, other aborts, repeated prepares and smaller reads go on.
+- Large requests don't queue for memory. A CHECK or a PREPARE that doesn't fit loses its connection.
+- An open read keeps its versions even if the shard fills.
 - On a full disk, commits and aborts may get `ERR full` too. The version can still be fetched.
 - A connection whose first line could be a browser's gets `ERR unknown`. So to prepare the value
   `HTTP/1.1` for a key that begins with `/`, send any other request first.

@@ -1,7 +1,7 @@
 // These tests run the real main on a simulated network, disk and clock.
 import tasks
 import server/scenarios {
-  checkpoint, close, power_loss, read_file_bytes, send_sigterm, set_disk_fault, start, wait,
+  checkpoint, close, kill, power_loss, read_file_bytes, send_sigterm, set_disk_fault, start, wait,
   write_bytes, write_bytes_until,
 }
 import ./notes { Key, Version }
@@ -181,9 +181,9 @@ test "what a writer left unfinished can be listed, and then committed or aborted
     expect send("rescuer", "COMMIT a@2") == "OK a@2"
     for id in ["a@10", "b@3"] { expect send("rescuer", "ABORT {id}") == "OK" }
     expect send("rescuer", "PENDING") == "OK"
-    for command in ["ABORT", "COMMIT", "FETCH"] {
-      expect send("writer", "{command} a@10") == "ERR missing"
-    }
+    expect send("writer", "ABORT a@10") == "OK"
+    expect send("writer", "COMMIT a@10") == "ERR aborted"
+    expect send("writer", "FETCH a@10") == "ERR missing"
   })
 }
 
@@ -214,8 +214,62 @@ test "when a commit races an abort, just one of them succeeds" {
       simulate(only: [], () => tasks.map(["COMMIT", "ABORT"], word => send(word, "{word} a@1")))
     match get("reader", "a") {
       "OK a@1 x" => expect replies == ["OK a@1", "ERR committed"]
-      seen => expect seen == "OK a@0" and replies == ["ERR missing", "OK"]
+      seen => expect seen == "OK a@0" and replies == ["ERR aborted", "OK"]
     }
+  })
+}
+
+test "an abort stops a writer that's only slow, even after a crash or a newer commit" {
+  with_server(() => {
+    expect send("writer", "PREPARE boxes@9+header x") == "OK"
+    expect send("rescuer", "ABORT boxes@9") == "OK"
+    kill()
+    start([])
+    expect send("slow", "COMMIT boxes@9") == "ERR aborted"
+    expect send("slow", "PREPARE boxes@9+header x") == "ERR aborted"
+    expect send("slow", "ABORT boxes@9") == "OK"
+    expect send("slow", "FETCH boxes@9") == "ERR missing"
+    expect send("other", "PREPARE boxes@10 x\nCOMMIT boxes@10") == "OK\nOK boxes@10"
+    expect send("slow", "COMMIT boxes@9") == "ERR aborted"
+  })
+}
+
+test "an abort stops a prepare that hasn't arrived, and no other" {
+  with_server(() => {
+    write("boxes@10", "x")
+    expect send("rescuer", "ABORT boxes@7") == "OK"
+    expect send("slow", "PREPARE boxes@7+header two") == "ERR aborted"
+    expect send("slow", "PREPARE boxes@6 one") == "OK"
+    expect send("slow", "COMMIT boxes@6") == "OK boxes@10"
+  })
+}
+
+// Two rescuers send ABORT, since the second's may find the first's before that's on disk.
+test "whatever fails while a commit races aborts, what anyone was told stays true" {
+  with_server(() => {
+    expect send("writer", "PREPARE a@1 x") == "OK"
+    requests: List<Text> = ["COMMIT a@1", "ABORT a@1", "ABORT a@1"]
+    replies = simulate(() => tasks.map_index(3, i => send("racer{i}", requests[i])))
+    power_loss()
+    start([])
+    was_committed = replies.has("OK a@1") or replies.has("ERR committed")
+    was_aborted = replies.has("OK") or replies.has("ERR aborted")
+    if was_committed { expect send("later", "ABORT a@1") == "ERR committed" }
+    if was_aborted { expect send("later", "COMMIT a@1") == "ERR aborted" }
+  })
+}
+
+// A rescuer acts on this refusal, so it has to be as lasting as a confirmation.
+test "an abort isn't told that it's too late until the commit is on disk" {
+  with_server(() => {
+    expect send("writer", "PREPARE a@1 one") == "OK"
+    set_disk_fault(:slow(2s))
+    expect write_bytes("writer", "COMMIT a@1\n", 100ms).bytes().is_empty()
+    expect send("rescuer", "ABORT a@1") == "ERR committed"
+    power_loss()
+    set_disk_fault(:ok)
+    start([])
+    expect get("reader", "a") == "OK a@1 one"
   })
 }
 
@@ -510,11 +564,11 @@ test "a reader that stops taking its replies holds up no writer, reader or sweep
   })
 }
 
-test "a long reply arrives intact, even if its version is aborted and replaced meanwhile" {
+test "a long reply arrives intact, even if its version is aborted and another is written meanwhile" {
   with_server(() => {
     value = stall_on_a_long_value("stalled")
     expect send("writer", "ABORT a@1") == "OK"
-    write("a@1", "w".repeat(200_000))
+    write("a@2", "w".repeat(200_000))
     expect write_bytes("stalled", "", 1s).bytes() == "OK a@1+b {value}\n"
   })
 }

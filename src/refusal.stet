@@ -5,6 +5,7 @@ pub type Refusal =
   | missing    // This shard doesn't hold that version.
   | conflict   // The record has a different version with that number.
   | committed  // The version can't be aborted, because it has been committed.
+  | aborted    // The version can't be prepared or committed, because it has been aborted.
   | not_open   // The connection has no open read.
   | expired    // Its read has been open for too long.
   | too_many   // Its read already has as many records as it may.

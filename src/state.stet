@@ -1,13 +1,14 @@
 // The versions that this shard stores, and the rules that every change to them has to follow.
 //
 // A version starts out prepared. A commit makes it current, unless its record is already newer.
-// Once a newer one is current, it's superseded, and only then can it be retired.
+// Once a newer one is current, it's superseded, and only then can it be retired. An abort is final.
 import tasks
 import server/rules
 import server/saved_state
 import server/store
 import ./notes { Key, Number, Version, VersionId }
 import ./refusal { Refusal }
+import ./status { Status }
 
 type Stage = store.Table<(Key, Number), ()>
 
@@ -18,6 +19,7 @@ pub type State {
   prepared_ids: Stage = store.Table(),
   current_numbers: store.Table<Key, Number> = store.Table(),
   superseded_ids: Stage = store.Table(),
+  aborted_ids: Stage = store.Table(),
 
   // Earlier builds saved each version in its stage's table. These are emptied at startup.
   old_prepared: store.Table<(Key, Number), Version> = store.Table(),
@@ -71,6 +73,10 @@ pub State is saved_state.Stored {
     kept_numbered = tx.keeps_rule("a version is stored under its own number", are_numbered)
     proved require kept_numbered
 
+    stay_aborted = after.aborted_ids.all_old_rows(before.aborted_ids, _ => false)
+    kept_aborted = tx.keeps_rule("an abort is remembered for good", stay_aborted)
+    proved require kept_aborted
+
     have_one_stage = has_one_stage_each(before, after)
     tx.guard_rule("a version has one stage for as long as it's held", have_one_stage)
 
@@ -89,20 +95,23 @@ fn has_one_stage_each(before: State, after: State) -> Bool {
       before.superseded_ids,
       (place, _, _) => after.is_staged(place),
     )
+    and after.aborted_ids.all_changes(before.aborted_ids, (place, _, _) => after.is_staged(place))
     and after.current_numbers.all_changes(
       before.current_numbers,
       (key, _, now) => after.is_staged((key, now else 0)),
     )
 }
 
-// A version that's held is at one stage, and any other is at none.
+// A version that's held is at one stage, and any other is at none. One that's aborted isn't held.
 fn State.is_staged(self, place: (Key, Number)) -> Bool {
   stages = [
     @prepared_ids.has(place),
     @current_numbers.get(place.0) == place.1,
     @superseded_ids.has(place),
   ]
-  stages.count(is_at_stage => is_at_stage) == if @versions.has(place) { 1 } else { 0 }
+  is_held = @versions.has(place)
+  stages.count(is_at_stage => is_at_stage) == (if is_held { 1 } else { 0 })
+    and not (is_held and @aborted_ids.has(place))
 }
 
 // What the rules add up to for the whole store. It's true of a new one, and after every change.
@@ -113,7 +122,9 @@ pub spec fn State.is_valid(self) -> Bool {
     is_current = @current_numbers.row(key) == number
     is_superseded = @superseded_ids.row(place) is not none
     (if @versions.row(place) is some(version) {
-      version.number == number and (is_prepared or is_current or is_superseded)
+      version.number == number
+        and (is_prepared or is_current or is_superseded)
+        and @aborted_ids.row(place) is none
     } else {
       not (is_prepared or is_current or is_superseded)
     })
@@ -161,7 +172,19 @@ pub fn State.fetch(self, id: VersionId) -> Frozen<Version>? {
   @versions.get((id.key, id.number))
 }
 
+pub fn State.status(self, id: VersionId) -> Status {
+  place = (id.key, id.number)
+  if @prepared_ids.has(place) { return :prepared }
+  if @versions.has(place) { return :committed }
+  if @aborted_ids.has(place) { :aborted } else { :unseen }
+}
+
 // ## Writing
+
+// No other version's status has changed.
+spec fn State.differs_only_in(self, before: State, id: VersionId) -> Bool {
+  every other: VersionId { other == id or @status(other) == before.status(other) }
+}
 
 spec fn State.is_pending(self, id: VersionId) -> Bool {
   @prepared_ids.row((id.key, id.number)) is not none
@@ -170,6 +193,7 @@ spec fn State.is_pending(self, id: VersionId) -> Bool {
 // Repeating a prepare changes nothing, even after its commit.
 pub fn State.prepare(edit self, key: Key, version: Version) fails Refusal {
   spec id = VersionId { key, number: version.number }
+  spec was = (old self).status(id)
 
   // A prepared version stays out of first reads, but can be fetched by number.
   claim if (old self).is_valid() {
@@ -180,30 +204,42 @@ pub fn State.prepare(edit self, key: Key, version: Version) fails Refusal {
 
   // A new version is pending, and one that has been committed doesn't become so again.
   claim every any_id: VersionId {
-    @is_pending(any_id)
-      == ((old self).is_pending(any_id) or (any_id == id and (old self).fetch(id) is none))
+    @is_pending(any_id) == ((old self).is_pending(any_id) or (any_id == id and was == :unseen))
   }
 
-  // It never replaces another version, and that's the only reason for a refusal.
-  claim fails == ((old self).fetch(id) is some(held) and held != Frozen.of(version))
+  // It never replaces another version or undoes an abort, and it's refused for no other reason.
+  claim if was == :aborted {
+    fails :aborted
+  } else if (old self).fetch(id) is some(held) and held != Frozen.of(version) {
+    fails :conflict
+  } else {
+    succeeds
+  }
+
   claim every other: VersionId { other == id or @fetch(other) == (old self).fetch(other) }
 
-  match @fetch(VersionId { key, number: version.number }) {
-    none => {
-      @versions.insert((key, version.number), Frozen.of(version))
-      @prepared_ids.put((key, version.number), ())
+  place = (key, version.number)
+  match @status(VersionId { key, number: version.number }) {
+    :unseen => {
+      @versions.insert(place, Frozen.of(version))
+      @prepared_ids.put(place, ())
     }
-    some(held) => if held.read(it => it != version) { fail Refusal.conflict }
+    :prepared | :committed => if @versions.get(place) is some(held)
+        and held.read(it => it != version) {
+      fail Refusal.conflict
+    }
+    :aborted => fail Refusal.aborted
   }
 }
 
-// Returns the number that the record is at afterward. A commit succeeds if the record has already
-// reached or passed it, so it's safe to repeat however late.
+// Returns the number that the record is at afterward. Unless its version was aborted, a commit
+// succeeds if the record has already reached or passed it, so it's safe to repeat however late.
 pub fn State.commit(edit self, id: VersionId) -> Number fails Refusal {
   spec was_at = (old self).current_number(id.key)
+  spec was = (old self).status(id)
 
   // The record moves to this version if it's newer, and otherwise stays as it was.
-  claim succeeds == (id.number <= was_at or (old self).is_pending(id))
+  claim succeeds == (was != :aborted and (id.number <= was_at or was == :prepared))
   claim if succeeds and id.number > was_at {
     @first_read(id.key) == (old self).fetch(id)
   } else {
@@ -218,7 +254,7 @@ pub fn State.commit(edit self, id: VersionId) -> Number fails Refusal {
   claim if succeeds {
     result == max(was_at, id.number) and result == @current_number(id.key)
   } else {
-    fails :missing and identical(self, old self)
+    (if was == :aborted { fails :aborted } else { fails :missing }) and identical(self, old self)
   }
 
   // The version is no longer pending, and every other that was still is.
@@ -230,6 +266,7 @@ pub fn State.commit(edit self, id: VersionId) -> Number fails Refusal {
   // A commit neither stores a version nor takes one away.
   claim identical(@versions, old @versions)
 
+  if @status(id) is :aborted { fail Refusal.aborted }
   current_number = @current_number(id.key)
   if id.number == current_number { return current_number }
   if not @prepared_ids.has((id.key, id.number)) {
@@ -248,15 +285,18 @@ pub fn State.commit(edit self, id: VersionId) -> Number fails Refusal {
   id.number
 }
 
-// Drops a prepared version whose update has been given up.
+// Gives a version up for good, even if its prepare hasn't arrived yet.
 pub fn State.abort(edit self, id: VersionId) fails Refusal {
-  // A writer is only told that it's too late if the shard holds the version as committed.
-  claim if fails reason {
-    reason == if (old self).fetch(id) is none { Refusal.missing } else { Refusal.committed }
+  // It's only too late if the version has been committed.
+  claim match (old self).status(id) {
+    :unseen | :prepared | :aborted => succeeds and @status(id) == :aborted
+    :committed => fails :committed
   }
 
-  // Only a prepared version can be aborted, so nothing that a first read has shown is lost.
-  claim succeeds == (old @prepared_ids).has((id.key, id.number))
+  claim if fails { identical(self, old self) }
+  claim @differs_only_in(old self, id)
+
+  // Only a prepared version is dropped, so nothing that a first read has shown is lost.
   claim identical(@current_numbers, old @current_numbers)
     and identical(@superseded_ids, old @superseded_ids)
   claim not @prepared_ids.has((id.key, id.number))
@@ -264,12 +304,17 @@ pub fn State.abort(edit self, id: VersionId) fails Refusal {
   claim @versions.differs_only_at(old @versions, (id.key, id.number))
   claim @fetch(id) == if succeeds { none } else { (old self).fetch(id) }
 
-  if not @prepared_ids.has((id.key, id.number)) {
-    fail if @fetch(id) is none { Refusal.missing } else { Refusal.committed }
+  place = (id.key, id.number)
+  match @status(id) {
+    :unseen => @aborted_ids.put(place, ())
+    :prepared => {
+      @prepared_ids.remove(place)
+      @versions.remove(place)
+      @aborted_ids.put(place, ())
+    }
+    :aborted => {}
+    :committed => fail Refusal.committed
   }
-
-  @prepared_ids.remove((id.key, id.number))
-  @versions.remove((id.key, id.number))
 }
 
 pub fn State.prepared_after(self, last: VersionId?, limit: PageSize) -> List<VersionId> {

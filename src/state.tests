@@ -2,11 +2,13 @@
 
 fn version(number: Number) -> Version { Version { number, others: [], value: "v{number}" } }
 
-// Returns the first rule that this edit breaks, in a State with a@2 current and a@3 prepared.
+// Returns the first rule that this edit breaks, in a State with a@2 current, a@3 prepared and a@9
+// aborted.
 fn rule_broken_by(make_edit: fn(edit State) fails Refusal) -> Text? {
   var before = State.new()
   for number in [2, 3] { before.prepare("a", version(number)) }
   _ = before.commit(VersionId { key: "a", number: 2 })
+  before.abort(VersionId { key: "a", number: 9 })
 
   var after = copy before, tx = saved_state.fake_tx("", Moment.epoch())
   make_edit(edit after)
@@ -71,6 +73,13 @@ test "a version and its stage can't outlast each other" {
   expect rule_broken_by(state => state.versions.remove(("a", each(2, 3)))) == stage_rule
   expect rule_broken_by(state => state.prepared_ids.remove(("a", 3))) == stage_rule
   expect rule_broken_by(state => state.current_numbers.put("b", 1)) == stage_rule
+}
+
+test "an abort can't be undone, and its version can't be held" {
+  expect rule_broken_by(state => state.abort(VersionId { key: "a", number: each(3, 4) })) is none
+  expect rule_broken_by(state => state.aborted_ids.remove(("a", 9)))
+    == "an abort is remembered for good"
+  expect rule_broken_by(state => state.aborted_ids.put(("a", each(2, 3)), ())) == stage_rule
 }
 
 test "superseded versions are listed a page at a time" {

@@ -115,10 +115,9 @@ fn save(request: Write) -> Text {
 
   match request {
     :prepare(key, version) => {
-      // The store's own limit is too late, since by then the runtime stops any large request.
-      has_room = config.has_memory_for_growth(3 * notes.max_value_size)
+      has_room = has_room_for_new_id()
       database.change(rules.no_caller(), (state, _) => {
-        is_new = state.fetch(VersionId { key, number: version.number }) is none
+        is_new = state.status(VersionId { key, number: version.number }) is :unseen
         if is_new and not has_room { fail Refusal.full }
         state.prepare(key, version)
       })
@@ -134,8 +133,11 @@ fn save(request: Write) -> Text {
       "OK {id.key}@{number}"
     }
     :abort(id) => {
+      has_room = has_room_for_new_id()
       database.change(rules.no_caller(), (state, tx) => {
-        tx.allow_when_full()
+        is_new = state.status(id) is :unseen
+        if is_new and not has_room { fail Refusal.full }
+        if not is_new { tx.allow_when_full() }  // It frees more than it takes.
         state.abort(id)
       })
 
@@ -143,6 +145,9 @@ fn save(request: Write) -> Text {
     }
   }
 }
+
+// The store's own limit is too late, since by then the runtime stops any large request.
+fn has_room_for_new_id() -> Bool { config.has_memory_for_growth(3 * notes.max_value_size) }
 
 fn answer(request: Query, edit open_read: OpenRead?) -> Reply {
   proved require if request is :check(gathered) { notes.has_one_note_each(gathered) }

@@ -386,6 +386,22 @@ fn a_full_shard_answers_large_requests() {
   shard.stop()
 }
 
+fn a_full_shard_only_aborts_what_it_has_seen() {
+  shard = start_shard(12, memory: "64M")
+  var client = shard.connect()
+  for id in ["a@1", "b@1"] { client.must_get("PREPARE {id} x", "OK") }
+  _ = client.fill_with("v".repeat(30_000))
+  var number = 1
+  while client.ask("PREPARE small@{number} x") == "OK" { number += 1 }
+
+  client.must_get("ABORT z@1", "ERR full")
+  client.must_get("COMMIT z@1", "ERR missing")
+  for _ in 0..2 { client.must_get("ABORT a@1", "OK") }
+  client.must_get("PREPARE a@1 x", "ERR aborted")
+  client.must_get("COMMIT b@1", "OK b@1")
+  shard.stop()
+}
+
 fn main() {
   confirmed_writes_survive_a_kill()
   readers_never_see_half_an_update()
@@ -397,4 +413,5 @@ fn main() {
   a_full_shard_takes_many_commits_at_once()
   a_small_full_shard_serves_long_values()
   a_full_shard_answers_large_requests()
+  a_full_shard_only_aborts_what_it_has_seen()
 }

@@ -1,0 +1,3 @@
+// What a shard knows of a version.
+
+pub type Status = unseen | prepared | committed | aborted

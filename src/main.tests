@@ -219,6 +219,21 @@ test "when a commit races an abort, just one of them succeeds" {
   })
 }
 
+test "a retired version still counts as committed, and isn't stored again" {
+  with_server(() => {
+    expect send("writer", "PREPARE boxes@5+header three\nCOMMIT boxes@5") == "OK\nOK boxes@5"
+    write("boxes@8", "x")
+    expect versions_left("boxes") == [8]
+    power_loss()
+    start([])
+    expect send("rescuer", "ABORT boxes@5") == "ERR committed"
+    expect send("rescuer", "COMMIT boxes@5") == "OK boxes@8"
+    expect send("rescuer", "PREPARE boxes@5+header three") == "OK"
+    expect send("rescuer", "PENDING") == "OK"
+    expect send("rescuer", "FETCH boxes@5") == "ERR missing"
+  })
+}
+
 test "an abort stops a writer that's only slow, even after a crash or a newer commit" {
   with_server(() => {
     expect send("writer", "PREPARE boxes@9+header x") == "OK"
@@ -237,6 +252,7 @@ test "an abort stops a writer that's only slow, even after a crash or a newer co
 test "an abort stops a prepare that hasn't arrived, and no other" {
   with_server(() => {
     write("boxes@10", "x")
+    expect send("slow", "COMMIT boxes@7") == "ERR missing"
     expect send("rescuer", "ABORT boxes@7") == "OK"
     expect send("slow", "PREPARE boxes@7+header two") == "ERR aborted"
     expect send("slow", "PREPARE boxes@6 one") == "OK"
@@ -481,12 +497,46 @@ test "whatever fails while an earlier build's data is upgraded, each version kee
       expect get("reader", "a") == "OK a@3+b three"
       expect send("reader", "GET b") == "OK b@0"
       expect send("reader", "FETCH b@3") == "OK b@3+a three"
+      expect send("rescuer", "ABORT a@1") == "ERR forgotten"
       expect send("writer", "COMMIT a@4") == "OK a@4"
       power_loss()
       start([])
       expect get("later", "a") == "OK a@4 four"
     },
   )
+}
+
+// The second layout's build wrote this one. It has k@4 retired, k@8 current, and k@6 and k@9
+// prepared. A read was keeping j@2, which j@4 had superseded.
+const second_journal: [u8] = embed "second_journal.bin"
+
+fn with_second_journal(scenario: fn()) {
+  files: List<(Str, [u8])> = [("data/state.0", []), ("data/state.1", second_journal)]
+  settings: List<Str> = ["--listen", "127.0.0.1:8090"]
+  scenarios.run(main, autostart: false, settings: settings, files: files, scenario)
+}
+
+test "in an older folder, a lower number that isn't held is forgotten, whatever fails" {
+  with_second_journal(() => {
+    simulate(() => {
+      start([])
+      wait(1s)
+    })
+
+    start([])
+    expect send("rescuer", "PENDING") == "OK k@6 k@9"
+    write("k@12", "x")
+    expect versions_left("k") == [6, 9]
+    power_loss()
+    start([])
+    for id in ["j@1", "j@3", "k@4", "k@7"] {
+      expect send("later", "ABORT {id}\nPREPARE {id} x") == "ERR forgotten\nERR forgotten"
+    }
+
+    for id in ["j@2", "j@4", "k@8"] { expect send("later", "ABORT {id}") == "ERR committed" }
+    expect send("later", "COMMIT k@4") == "OK k@12"
+    expect send("later", "COMMIT k@10") == "ERR missing"
+  })
 }
 
 // ## Connections

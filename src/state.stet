@@ -1,7 +1,8 @@
 // The versions that this shard stores, and the rules that every change to them has to follow.
 //
 // A version starts out prepared. A commit makes it current, unless its record is already newer.
-// Once a newer one is current, it's superseded, and only then can it be retired. An abort is final.
+// Once a newer one is current, it's superseded, and only then can it be retired. It still counts
+// as committed after that. An abort is final.
 import tasks
 import server/rules
 import server/saved_state
@@ -12,13 +13,24 @@ import ./status { Status }
 
 type Stage = store.Table<(Key, Number), ()>
 
+// Any number below `forgotten_below` is forgotten, unless it's held or remembered.
+data Record { current: Number, forgotten_below: Number }
+
+// Earlier builds saved just the current number, and kept no trace of what they had retired. Rows
+// are upgraded as they're read, so a full shard needs no room for it.
+Record is store.Row {
+  version = 2
+  fn upgrade(take old: Number) -> Record { Record { current: old, forgotten_below: old } }
+}
+
 // A full shard may have no room to copy a value. So each version is Frozen, and a lookup shares it.
 // The store still copies any row that's put, so it stays where it is while its id changes stage.
 pub type State {
   versions: store.Table<(Key, Number), Frozen<Version>> = store.Table(),
   prepared_ids: Stage = store.Table(),
-  current_numbers: store.Table<Key, Number> = store.Table(),
+  records: store.Table<Key, Record> = store.Table(),
   superseded_ids: Stage = store.Table(),
+  retired_ids: Stage = store.Table(),
   aborted_ids: Stage = store.Table(),
 
   // Earlier builds saved each version in its stage's table. These are emptied at startup.
@@ -27,6 +39,7 @@ pub type State {
 }
 
 pub State is store.Tables {
+  records as "current_numbers"
   old_prepared as "prepared"
   old_current as "current"
   removed = ["superseded"]  // No read is open at startup, so none of those versions is needed.
@@ -44,9 +57,9 @@ pub State is saved_state.Stored {
     kept_unedited = tx.keeps_rule("a version is never edited", is_never_edited)
     proved require kept_unedited
 
-    moves_forward = after.current_numbers.all_changes(
-      before.current_numbers,
-      (_, was, now) => now is some(number) and number > (was else 0),
+    moves_forward = after.records.all_changes(
+      before.records,
+      (_, was, now) => now is some(record) and record.current >= (was?.current else 1),
     )
     kept_forward = tx.keeps_rule("a record only moves forward", moves_forward)
     proved require kept_forward
@@ -59,10 +72,11 @@ pub State is saved_state.Stored {
     proved require kept_older
 
     // So a version that a first read has shown can only leave by being retired.
-    is_replaced_kept = after.current_numbers.all_changes(
-      before.current_numbers,
-      (key, was, _) => was is none or after.superseded_ids.has((key, was else 0)),
-    )
+    is_replaced_kept = after.records.all_changes(before.records, (key, was, now) => {
+      replaced = was?.current else return true
+      now?.current == replaced or after.superseded_ids.has((key, replaced))
+    })
+
     kept_replaced = tx.keeps_rule("a version that's replaced is superseded", is_replaced_kept)
     proved require kept_replaced
 
@@ -96,22 +110,24 @@ fn has_one_stage_each(before: State, after: State) -> Bool {
       (place, _, _) => after.is_staged(place),
     )
     and after.aborted_ids.all_changes(before.aborted_ids, (place, _, _) => after.is_staged(place))
-    and after.current_numbers.all_changes(
-      before.current_numbers,
-      (key, _, now) => after.is_staged((key, now else 0)),
+    and after.retired_ids.all_changes(before.retired_ids, (place, _, _) => after.is_staged(place))
+    and after.records.all_changes(
+      before.records,
+      (key, _, now) => after.is_staged((key, now?.current else 0)),
     )
 }
 
-// A version that's held is at one stage, and any other is at none. One that's aborted isn't held.
+// A version that's held is at one stage, and any other is at none. No version is more than one of
+// held, retired and aborted.
 fn State.is_staged(self, place: (Key, Number)) -> Bool {
   stages = [
     @prepared_ids.has(place),
-    @current_numbers.get(place.0) == place.1,
+    @records.get(place.0)?.current == place.1,
     @superseded_ids.has(place),
   ]
   is_held = @versions.has(place)
   stages.count(is_at_stage => is_at_stage) == (if is_held { 1 } else { 0 })
-    and not (is_held and @aborted_ids.has(place))
+    and [is_held, @retired_ids.has(place), @aborted_ids.has(place)].count(is_so => is_so) <= 1
 }
 
 // What the rules add up to for the whole store. It's true of a new one, and after every change.
@@ -119,17 +135,22 @@ pub spec fn State.is_valid(self) -> Bool {
   every place: (Key, Number) {
     (key, number) = place
     is_prepared = @prepared_ids.row(place) is not none
-    is_current = @current_numbers.row(key) == number
+    is_current = @records.row(key)?.current == number
     is_superseded = @superseded_ids.row(place) is not none
+    is_retired = @retired_ids.row(place) is not none
+    is_aborted = @aborted_ids.row(place) is not none
+    current = @records.row(key)?.current else 0
     (if @versions.row(place) is some(version) {
       version.number == number
         and (is_prepared or is_current or is_superseded)
-        and @aborted_ids.row(place) is none
+        and not (is_retired or is_aborted)
     } else {
       not (is_prepared or is_current or is_superseded)
     })
       and not (is_prepared and (is_current or is_superseded))
-      and (not is_superseded or number < (@current_numbers.row(key) else 0))
+      and not (is_retired and is_aborted)
+      and (not (is_superseded or is_retired) or number < current)
+      and (@records.row(key)?.forgotten_below else 0) <= current
   }
 }
 
@@ -142,12 +163,13 @@ pub spec fn State.is_as_new_as(self, earlier: State) -> Bool {
 
 // ## Reading
 
-fn State.current_number(self, key: Key) -> Number { @current_numbers.get(key) else 0 }
+fn State.current_number(self, key: Key) -> Number { @records.get(key)?.current else 0 }
+fn State.forgotten_below(self, key: Key) -> Number { @records.get(key)?.forgotten_below else 0 }
 
 // Returns the newest version that has been committed.
 pub fn State.first_read(self, key: Key) -> Frozen<Version>? {
   claim result
-    == if @current_numbers.row(key) is some(number) { @versions.row((key, number)) } else { none }
+    == if @records.row(key) is some(record) { @versions.row((key, record.current)) } else { none }
   claim if @is_valid() { (result?.number else 0) == @current_number(key) }
 
   // It's never one that's only prepared.
@@ -155,7 +177,7 @@ pub fn State.first_read(self, key: Key) -> Frozen<Version>? {
     not @is_pending(VersionId { key, number: version.number })
   }
 
-  @versions.get((key, try @current_numbers.get(key)))
+  @versions.get((key, try @records.get(key)?.current))
 }
 
 // Returns the version with that number, at whatever stage it is.
@@ -164,7 +186,7 @@ pub fn State.fetch(self, id: VersionId) -> Frozen<Version>? {
   claim result == @versions.row((id.key, id.number))
   claim if @is_valid() {
     (result is not none)
-      == (@is_pending(id) or @is_superseded(id) or @current_numbers.row(id.key) == id.number)
+      == (@is_pending(id) or @is_superseded(id) or @records.row(id.key)?.current == id.number)
   }
 
   claim if @is_valid() and result is some(version) { version.number == id.number }
@@ -175,8 +197,9 @@ pub fn State.fetch(self, id: VersionId) -> Frozen<Version>? {
 pub fn State.status(self, id: VersionId) -> Status {
   place = (id.key, id.number)
   if @prepared_ids.has(place) { return :prepared }
-  if @versions.has(place) { return :committed }
-  if @aborted_ids.has(place) { :aborted } else { :unseen }
+  if @versions.has(place) or @retired_ids.has(place) { return :committed }
+  if @aborted_ids.has(place) { return :aborted }
+  if id.number < @forgotten_below(id.key) { :forgotten } else { :unseen }
 }
 
 // ## Writing
@@ -190,7 +213,7 @@ spec fn State.is_pending(self, id: VersionId) -> Bool {
   @prepared_ids.row((id.key, id.number)) is not none
 }
 
-// Repeating a prepare changes nothing, even after its commit.
+// Repeating a prepare changes nothing, even after its version has been committed or retired.
 pub fn State.prepare(edit self, key: Key, version: Version) fails Refusal {
   spec id = VersionId { key, number: version.number }
   spec was = (old self).status(id)
@@ -200,16 +223,25 @@ pub fn State.prepare(edit self, key: Key, version: Version) fails Refusal {
     every any_key: Key { @first_read(any_key) == (old self).first_read(any_key) }
   }
 
-  claim if succeeds { @fetch(id) == Frozen.of(version) }
+  claim if succeeds and (was == :unseen or (old self).fetch(id) is not none) {
+    @fetch(id) == Frozen.of(version)
+  }
+
+  // Only a version that was never seen is stored.
+  claim if was == :unseen { @status(id) == :prepared } else { identical(self, old self) }
+  claim @differs_only_in(old self, id)
 
   // A new version is pending, and one that has been committed doesn't become so again.
   claim every any_id: VersionId {
     @is_pending(any_id) == ((old self).is_pending(any_id) or (any_id == id and was == :unseen))
   }
 
-  // It never replaces another version or undoes an abort, and it's refused for no other reason.
+  // It never replaces another version, or brings back one that was aborted or may have been
+  // retired. It's refused for no other reason.
   claim if was == :aborted {
     fails :aborted
+  } else if was == :forgotten {
+    fails :forgotten
   } else if (old self).fetch(id) is some(held) and held != Frozen.of(version) {
     fails :conflict
   } else {
@@ -229,18 +261,19 @@ pub fn State.prepare(edit self, key: Key, version: Version) fails Refusal {
       fail Refusal.conflict
     }
     :aborted => fail Refusal.aborted
+    :forgotten => fail Refusal.forgotten
   }
 }
 
-// Returns the number that the record is at afterward. Unless its version was aborted, a commit
-// succeeds if the record has already reached or passed it, so it's safe to repeat however late.
+// Returns the number that the record is at afterward. A commit that has succeeded is safe to repeat
+// however late, even once its version is forgotten.
 pub fn State.commit(edit self, id: VersionId) -> Number fails Refusal {
   spec was_at = (old self).current_number(id.key)
   spec was = (old self).status(id)
 
   // The record moves to this version if it's newer, and otherwise stays as it was.
-  claim succeeds == (was != :aborted and (id.number <= was_at or was == :prepared))
-  claim if succeeds and id.number > was_at {
+  claim succeeds == (was is :prepared | :committed | :forgotten)
+  claim if was == :prepared and id.number > was_at {
     @first_read(id.key) == (old self).fetch(id)
   } else {
     @first_read(id.key) == (old self).first_read(id.key)
@@ -252,13 +285,19 @@ pub fn State.commit(edit self, id: VersionId) -> Number fails Refusal {
 
   // However late or often it arrives, it's answered with the number that a first read now gets.
   claim if succeeds {
-    result == max(was_at, id.number) and result == @current_number(id.key)
+    result == @current_number(id.key)
+      and (not (old self).is_valid() or result == max(was_at, id.number))
   } else {
     (if was == :aborted { fails :aborted } else { fails :missing }) and identical(self, old self)
   }
 
   // The version is no longer pending, and every other that was still is.
-  claim if (old self).is_valid() { not @is_pending(id) }
+  claim if (old self).is_valid() {
+    @status(id) == (if was == :prepared { Status.committed } else { was })
+      and @differs_only_in(old self, id)
+  }
+
+  claim not @is_pending(id)
   claim every other: VersionId {
     other == id or @is_pending(other) == (old self).is_pending(other)
   }
@@ -266,12 +305,12 @@ pub fn State.commit(edit self, id: VersionId) -> Number fails Refusal {
   // A commit neither stores a version nor takes one away.
   claim identical(@versions, old @versions)
 
-  if @status(id) is :aborted { fail Refusal.aborted }
   current_number = @current_number(id.key)
-  if id.number == current_number { return current_number }
-  if not @prepared_ids.has((id.key, id.number)) {
-    if id.number > current_number { fail Refusal.missing }
-    return current_number
+  match @status(id) {
+    :unseen => fail Refusal.missing
+    :aborted => fail Refusal.aborted
+    :committed | :forgotten => return current_number
+    :prepared => {}
   }
 
   @prepared_ids.remove((id.key, id.number))
@@ -280,25 +319,25 @@ pub fn State.commit(edit self, id: VersionId) -> Number fails Refusal {
     return current_number
   }
 
-  if @current_numbers.has(id.key) { @superseded_ids.put((id.key, current_number), ()) }
-  @current_numbers.put(id.key, id.number)
+  if @records.has(id.key) { @superseded_ids.put((id.key, current_number), ()) }
+  @records.put(id.key, Record { current: id.number, forgotten_below: @forgotten_below(id.key) })
   id.number
 }
 
 // Gives a version up for good, even if its prepare hasn't arrived yet.
 pub fn State.abort(edit self, id: VersionId) fails Refusal {
-  // It's only too late if the version has been committed.
+  // It's only too late if the version has been committed, or may have been.
   claim match (old self).status(id) {
     :unseen | :prepared | :aborted => succeeds and @status(id) == :aborted
     :committed => fails :committed
+    :forgotten => fails :forgotten
   }
 
   claim if fails { identical(self, old self) }
   claim @differs_only_in(old self, id)
 
   // Only a prepared version is dropped, so nothing that a first read has shown is lost.
-  claim identical(@current_numbers, old @current_numbers)
-    and identical(@superseded_ids, old @superseded_ids)
+  claim identical(@records, old @records) and identical(@superseded_ids, old @superseded_ids)
   claim not @prepared_ids.has((id.key, id.number))
   claim @prepared_ids.differs_only_at(old @prepared_ids, (id.key, id.number))
   claim @versions.differs_only_at(old @versions, (id.key, id.number))
@@ -314,6 +353,7 @@ pub fn State.abort(edit self, id: VersionId) fails Refusal {
     }
     :aborted => {}
     :committed => fail Refusal.committed
+    :forgotten => fail Refusal.forgotten
   }
 }
 
@@ -337,14 +377,19 @@ pub fn State.superseded_after(self, last: VersionId?, limit: PageSize) -> List<V
 
 pub fn State.retire(edit self, ids: [VersionId]) {
   // Current and prepared versions are never retired, and nor is one that wasn't listed.
-  claim identical(@current_numbers, old @current_numbers)
-    and identical(@prepared_ids, old @prepared_ids)
+  claim identical(@records, old @records) and identical(@prepared_ids, old @prepared_ids)
   claim @has_retired(ids, old self)
+
+  // What's retired still counts as committed.
+  claim if (old self).is_valid() {
+    every id: VersionId { @status(id) == (old self).status(id) }
+  }
 
   for id in ids {
     if @superseded_ids.has((id.key, id.number)) {
       @superseded_ids.remove((id.key, id.number))
       @versions.remove((id.key, id.number))
+      @retired_ids.put((id.key, id.number), ())
     }
   }
 }
@@ -420,5 +465,6 @@ fn State.move_old_version(edit self) fails Refusal {
     @old_current.remove(key)
     @prepare(key, version)
     _ = @commit(VersionId { key, number: version.number })
+    @records.put(key, Record { current: version.number, forgotten_below: version.number })
   }
 }

@@ -1,6 +1,7 @@
 // These tests break each rule in `State.rules` on purpose, which the commands never do.
 
 fn version(number: Number) -> Version { Version { number, others: [], value: "v{number}" } }
+fn record_at(current: Number) -> Record { Record { current, forgotten_below: 0 } }
 
 // Returns the first rule that this edit breaks, in a State with a@2 current, a@3 prepared and a@9
 // aborted.
@@ -19,8 +20,8 @@ fn rule_broken_by(make_edit: fn(edit State) fails Refusal) -> Text? {
 test "a record can only move forward" {
   rule = "a record only moves forward"
   expect rule_broken_by(state => { _ = state.commit(VersionId { key: "a", number: 3 }) }) is none
-  expect rule_broken_by(state => state.current_numbers.put("a", 1)) == rule
-  expect rule_broken_by(state => state.current_numbers.remove("a")) == rule
+  expect rule_broken_by(state => state.records.put("a", record_at(1))) == rule
+  expect rule_broken_by(state => state.records.remove("a")) == rule
 }
 
 test "a version can't be edited" {
@@ -42,7 +43,7 @@ test "only an older version can be put up for retirement" {
 }
 
 test "a version that's replaced has to be kept for readers" {
-  expect rule_broken_by(state => state.current_numbers.put("a", 4))
+  expect rule_broken_by(state => state.records.put("a", record_at(4)))
     == "a version that's replaced is superseded"
 }
 
@@ -65,14 +66,14 @@ test "a version can't be at two stages" {
 
   expect rule_broken_by(state => {
     state.superseded_ids.put(("a", 2), ())
-    state.current_numbers.put("a", 3)
+    state.records.put("a", record_at(3))
   }) == stage_rule
 }
 
 test "a version and its stage can't outlast each other" {
   expect rule_broken_by(state => state.versions.remove(("a", each(2, 3)))) == stage_rule
   expect rule_broken_by(state => state.prepared_ids.remove(("a", 3))) == stage_rule
-  expect rule_broken_by(state => state.current_numbers.put("b", 1)) == stage_rule
+  expect rule_broken_by(state => state.records.put("b", record_at(1))) == stage_rule
 }
 
 test "an abort can't be undone, and its version can't be held" {
@@ -80,6 +81,10 @@ test "an abort can't be undone, and its version can't be held" {
   expect rule_broken_by(state => state.aborted_ids.remove(("a", 9)))
     == "an abort is remembered for good"
   expect rule_broken_by(state => state.aborted_ids.put(("a", each(2, 3)), ())) == stage_rule
+}
+
+test "a version that's remembered as retired can't be held or aborted" {
+  expect rule_broken_by(state => state.retired_ids.put(("a", each(2, 3, 9)), ())) == stage_rule
 }
 
 test "superseded versions are listed a page at a time" {

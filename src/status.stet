@@ -1,3 +1,3 @@
 // What a shard knows of a version.
 
-pub type Status = unseen | prepared | committed | aborted
+pub type Status = unseen | prepared | committed | aborted | forgotten

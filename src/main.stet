@@ -1,4 +1,4 @@
-// shard --listen HOST:PORT [--data DIR]
+// shard --listen HOST:PORT [--data DIR] [--remember N]
 //
 // A shard that helps readers see all of a multi-shard update or none of it. README.md describes
 // its protocol.
@@ -10,7 +10,7 @@ import server/listener
 import server/saved_state
 import ./pins { Pins }
 import ./reads { OpenRead, SharedPins }
-import ./retiring
+import ./retiring { Remember }
 import ./state { State, database }
 import ./talk
 
@@ -29,11 +29,12 @@ claim before SharedPins.add(_, key, pin) inside reads.without_waiting {
 claim never uses State.retire except [retiring.sweep_batch]
 
 data Options is cli.Cli {
-  listen: net.Address,  // where clients connect
-  data: cli.File?,      // the folder that holds the versions (data by default)
+  listen: net.Address,           // where clients connect
+  data: cli.File?,               // the folder that holds the versions (data by default)
+  remember: Remember = 100_000,  // how many retired versions still count as committed
 }
 
-fn serve(address: net.Address) {
+fn serve(address: net.Address, remember: Remember) {
   has_listened = listener.serve(
     address.host,
     address.port,
@@ -41,7 +42,7 @@ fn serve(address: net.Address) {
     port => Console.line("listening on {address.line_with_port(port)}"),
     connection => talk.handle_connection(edit connection),
     talk.send_goodbye,
-    background: retiring.run,
+    background: () => retiring.run(remember),
   )
   if not has_listened { tasks.quit(1) }
 }
@@ -55,7 +56,7 @@ fn main() {
   with saved_state.Store = database.open_in(folder), SharedPins = Pins.new() {
     database.upkeep().run(() => {
       state.move_old_versions()
-      serve(options.listen)
+      serve(options.listen, options.remember)
     })
   }
 }

@@ -1,8 +1,8 @@
 // These tests run the real main on a simulated network, disk and clock.
 import tasks
 import server/scenarios {
-  checkpoint, close, kill, power_loss, read_file_bytes, send_sigterm, set_disk_fault, start, wait,
-  write_bytes, write_bytes_until,
+  checkpoint, close, kill, power_loss, read_file_bytes, run_command, stored_rows, send_sigterm,
+  set_disk_fault, start, wait, write_bytes, write_bytes_until,
 }
 import ./notes { Key, Version }
 
@@ -440,6 +440,70 @@ test "whatever fails while versions are retired, only the old ones go, and they 
     })
 
     expect versions_left("a") == [3, 4]
+  })
+}
+
+// ## Forgetting
+
+fn restart_remembering(count: Int) {
+  start(["--listen", "127.0.0.1:8090", "--remember", "{count}"])
+}
+
+test "only the versions that were retired last are remembered, whatever their records" {
+  with_server(() => {
+    restart_remembering(2)
+    for key in ["c", "a", "b"] {
+      for number in [1, 2] { write("{key}@{number}", "x") }
+      wait(2s)
+    }
+
+    expect send("rescuer", "ABORT a@1\nABORT b@1\nABORT c@1")
+      == "ERR committed\nERR committed\nERR forgotten"
+
+    restart_remembering(1)
+    wait(2s)
+    restart_remembering(1_000_000_000)
+    expect send("later", "ABORT a@1\nABORT b@1\nABORT c@1")
+      == "ERR forgotten\nERR committed\nERR forgotten"
+  })
+}
+
+test "whatever fails while a version is forgotten, it can't be aborted or prepared again" {
+  with_server(() => {
+    restart_remembering(0)
+    expect get("reader", "a") == "OK a@0"
+    for number in [1, 2] { write("a@{number}", "x") }
+    simulate(() => {
+      close("reader")
+      wait(2s)
+    })
+
+    wait(2s)
+    expect send("later", "ABORT a@1\nPREPARE a@1 x") == "ERR forgotten\nERR forgotten"
+    expect send("later", "COMMIT a@1") == "OK a@2"
+  })
+}
+
+test "a bad --remember exits with code 2" {
+  count = each("-1", "1000000001", "many")
+  scenarios.run(main, autostart: false, () => {
+    expect run_command("--listen 127.0.0.1:8090 --remember {count}").exit_code == 2
+  })
+}
+
+test "a record that's committed over and over keeps the same number of rows" {
+  with_server(() => {
+    restart_remembering(3)
+    for round in 0..3 {
+      for number in 1..=5 { write("a@{round * 100 + number * 2}", "x") }
+      wait(2s)
+
+      // Those are its current number, its current version and three retired ids.
+      tables: List<Text> = [
+        "current_numbers", "versions", "retired_ids", "prepared_ids", "superseded_ids",
+      ]
+      expect tables.map(name => stored_rows(name).size) == [1, 1, 3, 0, 0]
+    }
   })
 }
 

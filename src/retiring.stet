@@ -1,4 +1,5 @@
-// Retires superseded versions in the background, once no open read can need them.
+// Retires superseded versions in the background, once no open read can need them, and then
+// forgets all but the last of them.
 //
 // Reads go on while a removal is being saved, and `stays_unneeded` proves that that's safe.
 import tasks
@@ -12,16 +13,20 @@ import ./state { State, database }
 const sweep_interval = 1s
 const batch_size = 5_000  // Clients are served between batches.
 
-pub fn run() {
+// How many retired versions a shard remembers.
+pub type Remember = Int where 0 <= it <= 1_000_000_000
+
+pub fn run(remember: Remember) {
   while tasks.sleep(sweep_interval) is :woke {
-    sweep() catch e { Log.line("can't retire old versions yet: {e}") }
+    sweep(remember) catch e { Log.line("can't retire old versions yet: {e}") }
   }
 }
 
-fn sweep() {
+fn sweep(remember: Remember) {
   var last: VersionId? = none
   loop {
     batch = sweep_batch(last)
+    forget_all_but(remember)  // This can't wait for the end, as a busy record may put that off.
     if batch.size < batch_size or tasks.sleep(0s) is not :woke { return }
     last = batch.last()
   }
@@ -76,6 +81,16 @@ fn save_removal(ids: [VersionId]) {
     tx.allow_when_full()
     state.retire(ids)
   })
+}
+
+fn forget_all_but(remember: Remember) {
+  while database.state().remembered_count() > remember {
+    database.change(rules.no_caller(), (state, tx) => {
+      tx.allow_when_full()
+      excess = state.remembered_count() - remember
+      if excess > 0 { state.forget_oldest(min(excess, batch_size)) }
+    })
+  }
 }
 
 // A version that a sweep has chosen is still unneeded when its removal is saved, however late. By

@@ -2,7 +2,7 @@
 //
 // A version starts out prepared. A commit makes it current, unless its record is already newer.
 // Once a newer one is current, it's superseded, and only then can it be retired. It still counts
-// as committed after that. An abort is final.
+// as committed after that, until it's forgotten. An abort is final.
 import tasks
 import server/rules
 import server/saved_state
@@ -23,6 +23,14 @@ Record is store.Row {
   fn upgrade(take old: Number) -> Record { Record { current: old, forgotten_below: old } }
 }
 
+// Versions take turns to be retired, and are forgotten in the same order.
+type Turn = Int
+data ByTurn { turn: store.Index<Turn> }
+
+ByTurn is store.Indexes<(Key, Number), Turn> {
+  fn add_keys(edit self, _place: (Key, Number), turn: Turn) { @turn.add(turn) }
+}
+
 // A full shard may have no room to copy a value. So each version is Frozen, and a lookup shares it.
 // The store still copies any row that's put, so it stays where it is while its id changes stage.
 pub type State {
@@ -30,7 +38,8 @@ pub type State {
   prepared_ids: Stage = store.Table(),
   records: store.Table<Key, Record> = store.Table(),
   superseded_ids: Stage = store.Table(),
-  retired_ids: Stage = store.Table(),
+  retired_ids: store.Table<(Key, Number), Turn, store.InMemory, ByTurn> = store.Table(),
+  next_turn: Turn = 0,
   aborted_ids: Stage = store.Table(),
 
   // Earlier builds saved each version in its stage's table. These are emptied at startup.
@@ -90,6 +99,13 @@ pub State is saved_state.Stored {
     stay_aborted = after.aborted_ids.all_old_rows(before.aborted_ids, _ => false)
     kept_aborted = tx.keeps_rule("an abort is remembered for good", stay_aborted)
     proved require kept_aborted
+
+    stay_forgotten = after.records.all_changes(
+      before.records,
+      (key, _, _) => after.forgotten_below(key) >= before.forgotten_below(key),
+    )
+    kept_forgotten = tx.keeps_rule("what's forgotten stays forgotten", stay_forgotten)
+    proved require kept_forgotten
 
     have_one_stage = has_one_stage_each(before, after)
     tx.guard_rule("a version has one stage for as long as it's held", have_one_stage)
@@ -389,7 +405,8 @@ pub fn State.retire(edit self, ids: [VersionId]) {
     if @superseded_ids.has((id.key, id.number)) {
       @superseded_ids.remove((id.key, id.number))
       @versions.remove((id.key, id.number))
-      @retired_ids.put((id.key, id.number), ())
+      @retired_ids.put((id.key, id.number), @next_turn)
+      @next_turn += 1
     }
   }
 }
@@ -404,6 +421,19 @@ spec fn State.has_retired(self, ids: [VersionId], before: State) -> Bool {
       identical(@superseded_ids.row(place), before.superseded_ids.row(place))
         and identical(@versions.row(place), before.versions.row(place))
     }
+  }
+}
+
+// ## Forgetting
+
+pub fn State.remembered_count(self) -> Size { @retired_ids.size() }
+
+// Forgets the `count` versions that were retired first.
+pub fn State.forget_oldest(edit self, count: Size) {
+  for (key, number) in @retired_ids.all_by(it => it.turn).limit(count).keys() {
+    @retired_ids.remove((key, number))
+    record = @records.get(key) else panic("a retired version has a newer one")
+    @records.put(key, Record { ..record, forgotten_below: max(record.forgotten_below, number + 1) })
   }
 }
 

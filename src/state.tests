@@ -1,15 +1,16 @@
 // These tests break each rule in `State.rules` on purpose, which the commands never do.
 
 fn version(number: Number) -> Version { Version { number, others: [], value: "v{number}" } }
-fn record_at(current: Number) -> Record { Record { current, forgotten_below: 0 } }
+fn record_at(current: Number) -> Record { Record { current, forgotten_below: 2 } }
 
-// Returns the first rule that this edit breaks, in a State with a@2 current, a@3 prepared and a@9
-// aborted.
+// Returns the first rule that this edit breaks, in a State with a@1 forgotten, a@2 current, a@3
+// prepared and a@9 aborted.
 fn rule_broken_by(make_edit: fn(edit State) fails Refusal) -> Text? {
   var before = State.new()
   for number in [2, 3] { before.prepare("a", version(number)) }
   _ = before.commit(VersionId { key: "a", number: 2 })
   before.abort(VersionId { key: "a", number: 9 })
+  before.records.put("a", Record { current: 2, forgotten_below: 2 })
 
   var after = copy before, tx = saved_state.fake_tx("", Moment.epoch())
   make_edit(edit after)
@@ -84,7 +85,12 @@ test "an abort can't be undone, and its version can't be held" {
 }
 
 test "a version that's remembered as retired can't be held or aborted" {
-  expect rule_broken_by(state => state.retired_ids.put(("a", each(2, 3, 9)), ())) == stage_rule
+  expect rule_broken_by(state => state.retired_ids.put(("a", each(2, 3, 9)), 0)) == stage_rule
+}
+
+test "what's forgotten can't be brought back" {
+  expect rule_broken_by(state => state.records.put("a", Record { current: 2, forgotten_below: 1 }))
+    == "what's forgotten stays forgotten"
 }
 
 test "superseded versions are listed a page at a time" {

@@ -55,7 +55,7 @@ fn main() {
   folder: Path = options.data?.path() else "data"
   with saved_state.Store = database.open_in(folder), SharedPins = Pins.new() {
     database.upkeep().run(() => {
-      state.move_old_versions()
+      state.move_old_versions(state.save_first_start())
       serve(options.listen, options.remember)
     })
   }

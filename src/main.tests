@@ -1,8 +1,8 @@
 // These tests run the real main on a simulated network, disk and clock.
 import tasks
 import server/scenarios {
-  checkpoint, close, kill, power_loss, read_file_bytes, run_command, stored_rows, send_sigterm,
-  set_disk_fault, start, wait, write_bytes, write_bytes_until,
+  checkpoint, close, kill, move_clock, power_loss, read_file_bytes, run_command, stored_rows,
+  send_sigterm, set_disk_fault, start, wait, write_bytes, write_bytes_until,
 }
 import ./notes { Key, Version }
 
@@ -226,6 +226,7 @@ test "a retired version still counts as committed, and isn't stored again" {
     expect versions_left("boxes") == [8]
     power_loss()
     start([])
+    expect send("rescuer", "STATUS boxes@5") == "OK committed"
     expect send("rescuer", "ABORT boxes@5") == "ERR committed"
     expect send("rescuer", "COMMIT boxes@5") == "OK boxes@8"
     expect send("rescuer", "PREPARE boxes@5+header three") == "OK"
@@ -243,6 +244,7 @@ test "an abort stops a writer that's only slow, even after a crash or a newer co
     expect send("slow", "COMMIT boxes@9") == "ERR aborted"
     expect send("slow", "PREPARE boxes@9+header x") == "ERR aborted"
     expect send("slow", "ABORT boxes@9") == "OK"
+    expect send("slow", "STATUS boxes@9") == "OK aborted"
     expect send("slow", "FETCH boxes@9") == "ERR missing"
     expect send("other", "PREPARE boxes@10 x\nCOMMIT boxes@10") == "OK\nOK boxes@10"
     expect send("slow", "COMMIT boxes@9") == "ERR aborted"
@@ -252,6 +254,7 @@ test "an abort stops a writer that's only slow, even after a crash or a newer co
 test "an abort stops a prepare that hasn't arrived, and no other" {
   with_server(() => {
     write("boxes@10", "x")
+    expect send("rescuer", "STATUS boxes@7") == "OK none"
     expect send("slow", "COMMIT boxes@7") == "ERR missing"
     expect send("rescuer", "ABORT boxes@7") == "OK"
     expect send("slow", "PREPARE boxes@7+header two") == "ERR aborted"
@@ -443,10 +446,68 @@ test "whatever fails while versions are retired, only the old ones go, and they 
   })
 }
 
+// ## Status and ages
+
+// Returns a word for each of a record's versions from 1 to `last`.
+fn statuses(connection: Str, key: Str, last: Int) -> Text {
+  replies = send(connection, List.filled_by(last, i => "STATUS {key}@{i + 1}").join("\n"))
+  replies.lines().map(reply => reply.trim_prefix("OK ").cut(' ').0).join(" ")
+}
+
+test "an age is whole seconds by the shard's clock, and never below 0" {
+  with_server(() => {
+    expect send("writer", "PREPARE a@1 x") == "OK"
+    expect send("rescuer", "STATUS a@1") == "OK prepared 0"
+    wait(1500ms)
+    expect send("rescuer", "STATUS a@1") == "OK prepared 1"
+    move_clock(-30s)
+    expect send("rescuer", "STATUS a@1") == "OK prepared 0"
+    expect send("writer", "PREPARE b@1 x") == "OK"
+    move_clock(1h)
+    expect send("rescuer", "STATUS a@1\nSTATUS b@1") == "OK prepared 3572\nOK prepared 3600"
+  })
+}
+
+test "STATUS doesn't wait for a write that's being saved, or tell of it" {
+  with_server(() => {
+    expect send("writer", "PREPARE a@1 x") == "OK"
+    set_disk_fault(:slow(3s))
+    expect write_bytes("writer", each("COMMIT a@1\n", "ABORT a@1\n"), 100ms).bytes().is_empty()
+    expect write_bytes("rescuer", "STATUS a@1\n", 500ms).bytes() == "OK prepared 0\n"
+  })
+}
+
 // ## Forgetting
 
 fn restart_remembering(count: Int) {
   start(["--listen", "127.0.0.1:8090", "--remember", "{count}"])
+}
+
+test "forgetting a version forgets the lower numbers that are neither held nor remembered" {
+  with_server(() => {
+    restart_remembering(1)
+    expect send("writer", "ABORT k@1\nPREPARE k@2 x") == "OK\nOK"
+    for number in [4, 6, 8] {
+      write("k@{number}", "x")
+      wait(3s)
+    }
+
+    expect statuses("writer", "k", 8)
+      == "aborted prepared forgotten forgotten none committed none committed"
+    expect send("writer", "PREPARE k@3 x\nABORT k@4") == "ERR forgotten\nERR forgotten"
+    expect send("writer", "COMMIT k@4\nCOMMIT k@2") == "OK k@8\nOK k@8"
+    wait(3s)
+    afterward = "aborted committed forgotten forgotten forgotten forgotten none committed"
+    expect statuses("writer", "k", 8) == afterward
+    restart_remembering(100)
+    wait(3s)
+    expect statuses("later", "k", 8) == afterward
+
+    // k@2 is now forgotten after k@6, which mustn't bring the numbers between them back.
+    restart_remembering(0)
+    wait(3s)
+    expect statuses("last", "k", 8) == afterward.replace("aborted committed", "aborted forgotten")
+  })
 }
 
 test "only the versions that were retired last are remembered, whatever their records" {
@@ -600,6 +661,23 @@ test "in an older folder, a lower number that isn't held is forgotten, whatever 
     for id in ["j@2", "j@4", "k@8"] { expect send("later", "ABORT {id}") == "ERR committed" }
     expect send("later", "COMMIT k@4") == "OK k@12"
     expect send("later", "COMMIT k@10") == "ERR missing"
+    expect statuses("later", "k", 10)
+      .ends_with("forgotten prepared forgotten committed prepared none")
+  })
+}
+
+test "in an older folder, prepared versions are aged from this program's first start" {
+  with_second_journal(() => {
+    move_clock(1h)
+    start([])
+    expect send("first", "STATUS k@6") == "OK prepared 0"
+    expect statuses("first", "k", 10)
+      == "{"forgotten ".repeat(5)}prepared forgotten committed prepared none"
+    wait(5s)
+    expect send("first", "PREPARE k@6 six") == "OK"
+    power_loss()
+    start([])
+    expect send("later", "STATUS k@6\nSTATUS k@9") == "OK prepared 5\nOK prepared 5"
   })
 }
 

@@ -1,6 +1,7 @@
 // Parses requests and words replies. README.md describes the protocol.
 import ./notes { Key, Note, Number, Others, Value, Version, VersionId }
 import ./refusal { Refusal }
+import ./status { Status }
 
 // The longest request is a CHECK of 1,000 notes, which are about 10 KB each at their largest.
 pub const max_line_size = 10 << 20
@@ -12,6 +13,7 @@ pub type Write = prepare(key: Key, version: Version) | commit(VersionId) | abort
 // These save nothing.
 pub type Query =
   | pending(after: VersionId?)
+  | status(VersionId)
   | open
   | get(Key)
   | check(gathered: List<Note>)
@@ -27,6 +29,7 @@ pub fn parse(line: [u8]) -> Request fails Refusal {
     "COMMIT" => :write(:commit(parse_held_id(required(rest))))
     "ABORT" => :write(:abort(parse_held_id(required(rest))))
     "PENDING" => :query(:pending(if rest is none { none } else { parse_id(required(rest)) }))
+    "STATUS" => :query(:status(parse_held_id(required(rest))))
     "OPEN" => if rest is none { :query(:open) } else { fail Refusal.bad }
     "GET" => :query(:get(parse_key(required(rest))))
     "CHECK" => :query(:check(parse_gathered(required(rest))))
@@ -121,6 +124,12 @@ pub fn check_reply(to_fetch: [VersionId]) -> Text {
 }
 
 pub fn pending_reply(prepared: [VersionId]) -> Text { "OK{words_for(prepared)}" }
+
+// Only a prepared version has an age.
+pub fn status_reply(status: Status, age: Int?) -> Text {
+  word = if status is :unseen { "none" } else { status.name }
+  if age is some(seconds) { "OK {word} {seconds}" } else { "OK {word}" }
+}
 
 // Each one follows a space, in the form that FETCH takes.
 fn words_for(ids: [VersionId]) -> Text { ids.map(id => " {id.key}@{id.number}").join("") }

@@ -10,6 +10,10 @@ test "a malformed request is refused" {
     "COMMIT a@0",
     "ABORT a",
     "PENDING a",
+    "STATUS",
+    "STATUS a",
+    "STATUS a@0",
+    "STATUS a@1 b@1",
     "OPEN a",
     "CLOSE a",
     "GET",

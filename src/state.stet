@@ -11,7 +11,15 @@ import ./notes { Key, Number, Version, VersionId }
 import ./refusal { Refusal }
 import ./status { Status }
 
-type Stage = store.Table<(Key, Number), ()>
+type Stage<Row: Copy + Owned = ()> = store.Table<(Key, Number), Row>
+
+// `since` is none if an earlier build prepared the version, since those kept no times.
+data Prepared { since: Moment? }
+
+Prepared is store.Row {
+  version = 2
+  fn upgrade(take _old: ()) -> Prepared { Prepared { since: none } }
+}
 
 // Any number below `forgotten_below` is forgotten, unless it's held or remembered.
 data Record { current: Number, forgotten_below: Number }
@@ -35,11 +43,12 @@ ByTurn is store.Indexes<(Key, Number), Turn> {
 // The store still copies any row that's put, so it stays where it is while its id changes stage.
 pub type State {
   versions: store.Table<(Key, Number), Frozen<Version>> = store.Table(),
-  prepared_ids: Stage = store.Table(),
+  prepared_ids: Stage<Prepared> = store.Table(),
   records: store.Table<Key, Record> = store.Table(),
   superseded_ids: Stage = store.Table(),
   retired_ids: store.Table<(Key, Number), Turn, store.InMemory, ByTurn> = store.Table(),
   next_turn: Turn = 0,
+  first_start: Moment? = none,  // of a build that keeps times
   aborted_ids: Stage = store.Table(),
 
   // Earlier builds saved each version in its stage's table. These are emptied at startup.
@@ -218,6 +227,20 @@ pub fn State.status(self, id: VersionId) -> Status {
   if id.number < @forgotten_below(id.key) { :forgotten } else { :unseen }
 }
 
+// Returns the whole seconds since a pending version was first prepared, and none for any other.
+pub fn State.age(self, id: VersionId, now: Moment) -> Int? {
+  claim (result is not none) == (@status(id) == :prepared)
+  claim (result else 0) >= 0
+
+  @age_of(try @prepared_ids.get((id.key, id.number)), now)
+}
+
+// The clock may have been set back since the prepare.
+fn State.age_of(self, prepared: Prepared, now: Moment) -> Int {
+  since = prepared.since else @first_start else now
+  max((now - since).seconds(), 0)
+}
+
 // ## Writing
 
 // No other version's status has changed.
@@ -230,7 +253,7 @@ spec fn State.is_pending(self, id: VersionId) -> Bool {
 }
 
 // Repeating a prepare changes nothing, even after its version has been committed or retired.
-pub fn State.prepare(edit self, key: Key, version: Version) fails Refusal {
+pub fn State.prepare(edit self, key: Key, version: Version, now: Moment) fails Refusal {
   spec id = VersionId { key, number: version.number }
   spec was = (old self).status(id)
 
@@ -243,8 +266,13 @@ pub fn State.prepare(edit self, key: Key, version: Version) fails Refusal {
     @fetch(id) == Frozen.of(version)
   }
 
-  // Only a version that was never seen is stored.
-  claim if was == :unseen { @status(id) == :prepared } else { identical(self, old self) }
+  // Only a version that was never seen is stored, so a repeat doesn't reset an age.
+  claim if was == :unseen {
+    @prepared_ids.row((key, version.number)) == Prepared { since: now }
+  } else {
+    identical(self, old self)
+  }
+
   claim @differs_only_in(old self, id)
 
   // A new version is pending, and one that has been committed doesn't become so again.
@@ -270,7 +298,7 @@ pub fn State.prepare(edit self, key: Key, version: Version) fails Refusal {
   match @status(VersionId { key, number: version.number }) {
     :unseen => {
       @versions.insert(place, Frozen.of(version))
-      @prepared_ids.put(place, ())
+      @prepared_ids.put(place, Prepared { since: now })
     }
     :prepared | :committed => if @versions.get(place) is some(held)
         and held.read(it => it != version) {
@@ -448,7 +476,12 @@ spec fn follows(id: VersionId, last: VersionId?) -> Bool {
 
 // A page has the stage's next ids after `last`, in order. It leaves one out only if it's full and
 // that one follows all of it, so going on from the end of each page misses nothing.
-spec fn is_page(page: [VersionId], stage: Stage, last: VersionId?, limit: Int) -> Bool {
+spec fn is_page<Row: Copy + Owned>(
+  page: [VersionId],
+  stage: Stage<Row>,
+  last: VersionId?,
+  limit: Int,
+) -> Bool {
   page.size <= limit
     and (every id in page {
       stage.row((id.key, id.number)) is not none and follows(id, last)
@@ -463,7 +496,11 @@ spec fn is_page(page: [VersionId], stage: Stage, last: VersionId?, limit: Int) -
     }
 }
 
-fn ids_after(stage: Stage, last: VersionId?, limit: PageSize) -> List<VersionId> {
+fn ids_after<Row: Copy + Owned>(
+  stage: Stage<Row>,
+  last: VersionId?,
+  limit: PageSize,
+) -> List<VersionId> {
   claim is_page(result, stage, last, limit)
 
   var walk = stage.all()
@@ -475,25 +512,39 @@ fn ids_after(stage: Stage, last: VersionId?, limit: PageSize) -> List<VersionId>
 
 const moves_at_once = 16  // so that they share their waits for the disk
 
+// Versions that an earlier build prepared are aged from this moment, which is only saved once.
+pub fn save_first_start() -> Moment {
+  if database.state().first_start is some(first_start) { return first_start }
+  now = Clock.now()
+  database.change(rules.no_caller(), (state, tx) => {
+    tx.allow_when_full()
+    state.first_start = now
+  })
+
+  now
+}
+
 // Each version moves in a change of its own, so after a crash the next start moves the rest.
-pub fn move_old_versions() {
+pub fn move_old_versions(first_start: Moment) {
   while database.state().old_prepared.size() + database.state().old_current.size() > 0 {
     _ = tasks.map_index(moves_at_once, _ => {
       database.change(rules.no_caller(), (state, tx) => {
         tx.allow_when_full()
-        state.move_old_version() catch _ { panic("an old version isn't in the new tables yet") }
+        state.move_old_version(first_start) catch _ {
+          panic("an old version isn't in the new tables yet")
+        }
       })
     })
   }
 }
 
-fn State.move_old_version(edit self) fails Refusal {
+fn State.move_old_version(edit self, first_start: Moment) fails Refusal {
   if @old_prepared.all().limit(1).to_list().first() is some((place, version)) {
     @old_prepared.remove(place)
-    @prepare(place.0, version)
+    @prepare(place.0, version, first_start)
   } else if @old_current.all().limit(1).to_list().first() is some((key, version)) {
     @old_current.remove(key)
-    @prepare(key, version)
+    @prepare(key, version, first_start)
     _ = @commit(VersionId { key, number: version.number })
     @records.put(key, Record { current: version.number, forgotten_below: version.number })
   }

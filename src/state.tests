@@ -7,7 +7,7 @@ fn record_at(current: Number) -> Record { Record { current, forgotten_below: 2 }
 // prepared and a@9 aborted.
 fn rule_broken_by(make_edit: fn(edit State) fails Refusal) -> Text? {
   var before = State.new()
-  for number in [2, 3] { before.prepare("a", version(number)) }
+  for number in [2, 3] { before.prepare("a", version(number), Moment.epoch()) }
   _ = before.commit(VersionId { key: "a", number: 2 })
   before.abort(VersionId { key: "a", number: 9 })
   before.records.put("a", Record { current: 2, forgotten_below: 2 })
@@ -26,7 +26,7 @@ test "a record can only move forward" {
 }
 
 test "a version can't be edited" {
-  expect rule_broken_by(state => state.prepare("a", version(4))) is none
+  expect rule_broken_by(state => state.prepare("a", version(4), Moment.epoch())) is none
   number = each(2, 3)
   edited = Version { ..version(number), value: "other" }
   expect rule_broken_by(state => state.versions.put(("a", number), Frozen.of(edited)))
@@ -56,12 +56,13 @@ test "a version can only be stored under its own number" {
 const stage_rule = "a version has one stage for as long as it's held"
 
 test "a version can't be at two stages" {
-  expect rule_broken_by(state => state.prepared_ids.put(("a", 2), ())) == stage_rule
+  expect rule_broken_by(state => state.prepared_ids.put(("a", 2), Prepared { since: none }))
+    == stage_rule
 
   // These are commits, one late and one on time, that leave their versions pending.
   expect rule_broken_by(state => {
     state.versions.put(("a", 1), Frozen.of(version(1)))
-    state.prepared_ids.put(("a", 1), ())
+    state.prepared_ids.put(("a", 1), Prepared { since: none })
     state.superseded_ids.put(("a", 1), ())
   }) == stage_rule
 
@@ -97,7 +98,7 @@ test "superseded versions are listed a page at a time" {
   var state = State.new()
   for key in ["b", "a"] {
     for number in [9, 10, 11] {
-      state.prepare(key, version(number))
+      state.prepare(key, version(number), Moment.epoch())
       _ = state.commit(VersionId { key, number })
     }
   }
@@ -109,7 +110,7 @@ test "superseded versions are listed a page at a time" {
 
 test "a fetch gets the version with that number, at any stage" {
   var state = State.new()
-  for number in [1, 3, 2, 5] { state.prepare("a", version(number)) }
+  for number in [1, 3, 2, 5] { state.prepare("a", version(number), Moment.epoch()) }
   for number in [1, 3] { _ = state.commit(VersionId { key: "a", number }) }
 
   id = VersionId { key: each("a", "b"), number: each(0..7) }
@@ -128,7 +129,7 @@ test "pages list each pending version once, even if it's aborted before the next
   var state = State.new(), pending = Set<(Key, Number)>()
   for at, n in numbers {
     (key, number) = (keys[at % keys.size], Int(n) + 1)
-    state.prepare(key, version(number))
+    state.prepare(key, version(number), Moment.epoch())
     pending.add((key, number))
   }
 

@@ -109,7 +109,7 @@ fn save(request: Write) -> Text {
   }
 
   // It makes the change that was asked for, and no other.
-  claim before State.prepare(_, key, version) { request == :prepare(key, version) }
+  claim before State.prepare(_, key, version, _) { request == :prepare(key, version) }
   claim before State.commit(_, id) { request == :commit(id) }
   claim before State.abort(_, id) { request == :abort(id) }
 
@@ -119,7 +119,9 @@ fn save(request: Write) -> Text {
       database.change(rules.no_caller(), (state, _) => {
         is_new = state.status(VersionId { key, number: version.number }) is :unseen
         if is_new and not has_room { fail Refusal.full }
-        state.prepare(key, version)
+
+        // After the clock is set back, `tx.now` stands still, which would make this age too low.
+        state.prepare(key, version, Clock.now())
       })
 
       "OK"
@@ -155,6 +157,10 @@ fn answer(request: Query, edit open_read: OpenRead?) -> Reply {
   match request {
     :pending(after) =>
       :line(protocol.pending_reply(database.state().prepared_after(after, pending_page_size)))
+    :status(id) => {
+      state = database.state()
+      :line(protocol.status_reply(state.status(id), state.age(id, Clock.now())))
+    }
     :open => {
       open_read = reads.open()
       :line("OK")

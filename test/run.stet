@@ -395,7 +395,7 @@ fn a_full_shard_only_aborts_what_it_has_seen() {
   while client.ask("PREPARE small@{number} x") == "OK" { number += 1 }
 
   client.must_get("ABORT z@1", "ERR full")
-  client.must_get("COMMIT z@1", "ERR missing")
+  client.must_get("STATUS z@1", "OK none")
   for _ in 0..2 { client.must_get("ABORT a@1", "OK") }
   client.must_get("PREPARE a@1 x", "ERR aborted")
   client.must_get("COMMIT b@1", "OK b@1")

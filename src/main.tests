@@ -187,12 +187,16 @@ test "what a writer left unfinished can be listed, and then committed or aborted
   })
 }
 
+fn prepare_all(ids: [Text]) {
+  requests = ids.map(id => "PREPARE {id} x\n").join("")
+  confirmed = "OK\n".repeat(ids.size)
+  reply = write_bytes_until("writer", requests, 1m, so_far => so_far.bytes() == confirmed)
+  expect reply.bytes() == confirmed
+}
+
 test "prepared versions are listed 1,000 at a time" {
   with_server(() => {
-    requests = List.filled_by(1_001, i => "PREPARE a@{i + 1} x").join("\n")
-    confirmed = "OK\n".repeat(1_001)
-    reply = write_bytes_until("writer", "{requests}\n", 1m, so_far => so_far.bytes() == confirmed)
-    expect reply.bytes() == confirmed
+    prepare_all(List.filled_by(1_001, i => "a@{i + 1}"))
     expect send("rescuer", "PENDING").ends_with(" a@999 a@1000")
     expect send("rescuer", "PENDING a@1000") == "OK a@1001"
   })
@@ -468,12 +472,38 @@ test "an age is whole seconds by the shard's clock, and never below 0" {
   })
 }
 
-test "STATUS doesn't wait for a write that's being saved, or tell of it" {
+test "neither a repeated prepare nor a restart resets an age" {
+  with_server(() => {
+    expect send("writer", "PREPARE a@1 x") == "OK"
+    wait(5s)
+    expect send("writer", "PREPARE a@1 x\nPREPARE b@1 x") == "OK\nOK"
+    start([])
+    expect send("rescuer", "STATUS a@1") == "OK prepared 5"
+    expect send("rescuer", "STALE 5\nSTALE 6") == "OK a@1\nOK"
+    expect send("rescuer", "STALE 0\nSTALE 0 a@1") == "OK a@1 b@1\nOK b@1"
+    move_clock(-1h)
+    expect send("rescuer", "STALE 0\nSTALE 1") == "OK a@1 b@1\nOK"
+  })
+}
+
+test "stale versions are listed 1,000 at a time, however many newer ones are between them" {
+  with_server(() => {
+    prepare_all(List.filled_by(1_001, i => "a@{2 * i + 2}"))
+    wait(1m)
+    prepare_all(List.filled_by(1_001, i => "a@{2 * i + 1}"))
+    expect send("rescuer", "STALE 60")
+      == "OK{List.filled_by(1_000, i => " a@{2 * i + 2}").join("")}"
+    expect send("rescuer", "STALE 60 a@2000") == "OK a@2002"
+  })
+}
+
+test "STATUS and STALE don't wait for a write that's being saved, or tell of it" {
   with_server(() => {
     expect send("writer", "PREPARE a@1 x") == "OK"
     set_disk_fault(:slow(3s))
     expect write_bytes("writer", each("COMMIT a@1\n", "ABORT a@1\n"), 100ms).bytes().is_empty()
-    expect write_bytes("rescuer", "STATUS a@1\n", 500ms).bytes() == "OK prepared 0\n"
+    expect write_bytes("rescuer", "STATUS a@1\nSTALE 0\n", 500ms).bytes()
+      == "OK prepared 0\nOK a@1\n"
   })
 }
 
@@ -678,6 +708,7 @@ test "in an older folder, prepared versions are aged from this program's first s
     power_loss()
     start([])
     expect send("later", "STATUS k@6\nSTATUS k@9") == "OK prepared 5\nOK prepared 5"
+    expect send("later", "STALE 5\nSTALE 6") == "OK k@6 k@9\nOK"
   })
 }
 

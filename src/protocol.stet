@@ -10,9 +10,12 @@ pub type Request = write(Write) | query(Query)
 
 pub type Write = prepare(key: Key, version: Version) | commit(VersionId) | abort(VersionId)
 
+pub type Seconds = Int where 0 <= it <= 1_000_000_000
+
 // These save nothing.
 pub type Query =
   | pending(after: VersionId?)
+  | stale(min_age: Seconds, after: VersionId?)
   | status(VersionId)
   | open
   | get(Key)
@@ -29,6 +32,7 @@ pub fn parse(line: [u8]) -> Request fails Refusal {
     "COMMIT" => :write(:commit(parse_held_id(required(rest))))
     "ABORT" => :write(:abort(parse_held_id(required(rest))))
     "PENDING" => :query(:pending(if rest is none { none } else { parse_id(required(rest)) }))
+    "STALE" => :query(parse_stale(required(rest)))
     "STATUS" => :query(:status(parse_held_id(required(rest))))
     "OPEN" => if rest is none { :query(:open) } else { fail Refusal.bad }
     "GET" => :query(:get(parse_key(required(rest))))
@@ -54,6 +58,12 @@ fn parse_prepare(arguments: Str) -> Write {
   if number == 0 { fail Refusal.bad }
   value = Value.of(rest else fail Refusal.bad) else fail Refusal.bad
   :prepare(key, Version { number, others, value })
+}
+
+fn parse_stale(arguments: Str) -> Query {
+  (digits, rest) = arguments.cut(' ')
+  min_age = Seconds.of(digits.parse_digits(10) else fail Refusal.bad) else fail Refusal.bad
+  :stale(min_age, if rest is some(word) { parse_id(word) } else { none })
 }
 
 // A set has one version of each record, and a record that was never committed has no other parts.

@@ -10,6 +10,17 @@ test "a malformed request is refused" {
     "COMMIT a@0",
     "ABORT a",
     "PENDING a",
+    "STALE",
+    "STALE ",
+    "STALE -1",
+    "STALE +1",
+    "STALE 1.5",
+    "STALE 1000000001",
+    "STALE 9223372036854775808",
+    "STALE a@1",
+    "STALE 0 ",
+    "STALE 0 a",
+    "STALE 0 a@1 b@1",
     "STATUS",
     "STATUS a",
     "STATUS a@0",
@@ -35,6 +46,7 @@ test "a malformed request is refused" {
   expect parse(line) fails :bad
 }
 
+expect parse("STALE 1000000000") == :query(:stale(1_000_000_000, none))
 expect parse("") fails :unknown
 expect parse("fetch a@1") fails :unknown
 expect parse(concat(["PREPARE a@1 ", [0xff]])) fails :bad
@@ -60,7 +72,7 @@ test "a version is sent in the form that it's prepared in" (key: Key, version: V
 }
 
 test "no arguments make the parser panic" (arguments: List<u8>) {
-  command = each("PREPARE ", "PREPARE a@1", "CHECK a@1+", "FETCH ")
+  command = each("PREPARE ", "PREPARE a@1", "CHECK a@1+", "FETCH ", "STALE ", "STALE 1 ")
   _ = parse(concat([command, arguments])) catch _ { return }
 }
 

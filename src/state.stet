@@ -407,6 +407,26 @@ pub fn State.prepared_after(self, last: VersionId?, limit: PageSize) -> List<Ver
   ids_after(@prepared_ids, last, limit)
 }
 
+// Like `prepared_after`, for just the versions whose age is `min_age` or more.
+pub fn State.stale_after(
+  self,
+  min_age: Int,
+  now: Moment,
+  last: VersionId?,
+  limit: PageSize,
+) -> List<VersionId> {
+  var walk = @prepared_ids.all(), page = List<VersionId>()
+  if last is some(id) { walk = walk.after((id.key, id.number)) }
+  for row in take walk {
+    if @age_of(row.value(), now) < min_age { continue }
+    (key, number) = row.key()
+    page.push(VersionId { key, number })
+    if page.size == limit { break }
+  }
+
+  page
+}
+
 // ## Retiring
 
 pub spec fn State.is_superseded(self, id: VersionId) -> Bool {

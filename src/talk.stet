@@ -157,6 +157,10 @@ fn answer(request: Query, edit open_read: OpenRead?) -> Reply {
   match request {
     :pending(after) =>
       :line(protocol.pending_reply(database.state().prepared_after(after, pending_page_size)))
+    :stale(min_age, after) => {
+      page = database.state().stale_after(min_age, Clock.now(), after, pending_page_size)
+      :line(protocol.pending_reply(page))
+    }
     :status(id) => {
       state = database.state()
       :line(protocol.status_reply(state.status(id), state.age(id, Clock.now())))

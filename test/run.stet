@@ -71,6 +71,29 @@ fn confirmed_writes_survive_a_kill() {
   shard.stop()
 }
 
+// The boxes are the lead, and their shard has retired them by the time that anyone asks.
+fn an_update_is_finished_after_its_writer_dies() {
+  (a, b) = (start_shard(13), start_shard(14))
+  var boxes = a.connect(), header = b.connect()
+  boxes.must_get("PREPARE boxes@5+header three", "OK")
+  header.must_get("PREPARE header@5+boxes sent", "OK")
+  boxes.must_get("COMMIT boxes@5", "OK boxes@5")
+  boxes.must_get("PREPARE boxes@8 four", "OK")
+  boxes.must_get("COMMIT boxes@8", "OK boxes@8")
+  _ = tasks.sleep(3s)
+  boxes.wait_until_retired("boxes@5")
+
+  header.must_get("STALE 2", "OK header@5")
+  header.must_get("STALE 3600", "OK")
+  boxes.must_get("STATUS boxes@5", "OK committed")
+  boxes.must_get("ABORT boxes@5", "ERR committed")
+  header.must_get("COMMIT header@5", "OK header@5")
+  boxes.must_get("PREPARE boxes@5+header three", "OK")
+  boxes.must_get("PENDING", "OK")
+  a.stop()
+  b.stop()
+}
+
 // ## Three shards
 
 // Each record is on the shard with the same index, and every update changes all three.
@@ -404,6 +427,7 @@ fn a_full_shard_only_aborts_what_it_has_seen() {
 
 fn main() {
   confirmed_writes_survive_a_kill()
+  an_update_is_finished_after_its_writer_dies()
   readers_never_see_half_an_update()
   the_largest_requests_work()
   a_long_pinned_history_does_not_hold_up_other_records()

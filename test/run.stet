@@ -131,8 +131,8 @@ fn Client.check(edit self, gathered: [Found]) -> Text {
   @ask("CHECK {gathered.map(found => found.note).join(" ")}")
 }
 
-// Reads as README.md says to, and returns the value that all three records agree on.
-fn read_shipment(edit clients: List<Client>) -> Text {
+// Reads all three records as README.md says to.
+fn read_whole(edit clients: List<Client>) -> List<Found> {
   var gathered = List<Found>()
   for at, record in records {
     clients[at].must_get("OPEN", "OK")
@@ -147,8 +147,14 @@ fn read_shipment(edit clients: List<Client>) -> Text {
   }
 
   if clients[1].check(gathered) != "OK whole" { panic("one round didn't mend {gathered}") }
-  if gathered.any(found => found.value != gathered[0].value) { panic("{gathered} is torn") }
   for edit client in clients { client.must_get("CLOSE", "OK") }
+  gathered
+}
+
+// Returns the value that all three records agree on.
+fn read_shipment(edit clients: List<Client>) -> Text {
+  gathered = read_whole(edit clients)
+  if gathered.any(found => found.value != gathered[0].value) { panic("{gathered} is torn") }
   gathered[0].value
 }
 
@@ -161,6 +167,126 @@ fn readers_never_see_half_an_update() {
       while read_shipment(edit clients) != "shipment {writer_count * updates_per_writer}" {}
     }),
   )
+  for shard in shards { shard.stop() }
+}
+
+// ## Writers that stall or die
+
+// Returns the two or three records that an update changes, with its lead first.
+fn parts_of(number: Int) -> List<Text> {
+  left_out = records.get(number / writer_count % 5)
+  records.filter(record => left_out != record).sorted()
+}
+
+fn ask_about(edit clients: List<Client>, record: Str, request: Str) -> Text {
+  clients[records.find(record) else panic("{record} is on no shard")].ask(request)
+}
+
+// The writer sometimes stalls here, and sometimes dies.
+fn lives_on() -> Bool {
+  if Random.below(8) == 0 { _ = tasks.sleep(Duration.from_ms(Int(Random.below(60)))) }
+  Random.below(15) != 0
+}
+
+// Writes as README.md says to. If a rescuer has aborted the update, it leaves the rest to them.
+fn write_unreliably(edit clients: List<Client>, number: Int) {
+  parts = parts_of(number)
+
+  // The lead isn't always prepared first, so a rescuer may abort it before it has arrived.
+  for record in if number % 2 == 0 { copy parts } else { parts.reversed() } {
+    if not lives_on() { return }
+    others = parts.filter(other => other != record).join("+")
+    match ask_about(edit clients, record, "PREPARE {record}@{number}+{others} x") {
+      "OK" => {}
+      "ERR aborted" => return
+      reply => panic("a prepare gave {reply}")
+    }
+  }
+
+  for record in parts {
+    if not lives_on() { return }
+    reply = ask_about(edit clients, record, "COMMIT {record}@{number}")
+    if reply == "ERR aborted" and record == parts[0] { return }
+    if not reply.starts_with("OK ") { panic("a commit of {record}@{number} gave {reply}") }
+  }
+}
+
+// Finishes the update that a note belongs to, as README.md says to.
+fn rescue(edit clients: List<Client>, note: Str) {
+  (id, others) = note.cut('+')
+  (key, digits) = id.cut('@')
+  number = digits else panic("{id} isn't an id")
+  parts =
+    "{key}+{others else panic("{note} names no others")}".split('+').map(it => "{it}").sorted()
+  command = match ask_about(edit clients, parts[0], "ABORT {parts[0]}@{number}") {
+    "OK" => "ABORT"
+    "ERR committed" => "COMMIT"
+    reply => panic("an abort of a lead gave {reply}")
+  }
+
+  for record in parts[1..] {
+    reply = ask_about(edit clients, record, "{command} {record}@{number}")
+    if not reply.starts_with("OK") { panic("{command} {record}@{number} gave {reply}") }
+  }
+}
+
+fn rescue_all(edit clients: List<Client>) {
+  for at in 0..clients.size {
+    for id in clients[at].ask("STALE 0").trim_prefix("OK").words() {
+      reply = clients[at].ask("FETCH {id}")
+      if reply == "ERR missing" { continue }  // Someone else has finished it.
+      rescue(edit clients, reply.trim_prefix("OK ").cut(' ').0)
+    }
+  }
+}
+
+// An abort of this id marks that they are.
+fn Client.are_writers_done(edit self) -> Bool { @ask("STATUS done@1") == "OK aborted" }
+
+fn rescuers_finish_each_update_in_all_of_its_records_or_none() {
+  shards = List.filled_by(3, i => start_shard(u8(i + 15)))
+  var judge = shards.map(shard => shard.connect())
+  _ = tasks.all(
+    () => {
+      _ = tasks.map_index(writer_count, writer => {
+        var clients = shards.map(shard => shard.connect())
+        for round in 0..updates_per_writer {
+          write_unreliably(edit clients, round * writer_count + writer + 1)
+        }
+      })
+
+      if shards[0].ask_once("ABORT done@1") != "OK" { panic("the end wasn't marked") }
+    },
+    () => tasks.map_index(2, _ => {
+      var clients = shards.map(shard => shard.connect())
+      while not clients[0].are_writers_done() {
+        rescue_all(edit clients)
+        _ = tasks.sleep(Duration.from_ms(Int(Random.below(50))))
+      }
+
+      rescue_all(edit clients)
+    }),
+    () => tasks.map_index(reader_count, _ => {
+      var clients = shards.map(shard => shard.connect())
+      while not clients[0].are_writers_done() { _ = read_whole(edit clients) }
+    }),
+  )
+
+  for edit client in judge { client.must_get("PENDING", "OK") }
+  var committed = 0, aborted = 0
+  for number in 1..=writer_count * updates_per_writer {
+    statuses =
+      parts_of(number).map(record => ask_about(edit judge, record, "STATUS {record}@{number}"))
+    if statuses.all(status => status == "OK committed") {
+      committed += 1
+    } else if statuses.all(status => status == "OK aborted") {
+      aborted += 1
+    } else if not statuses.all(status => status == "OK none") {
+      panic("update {number} ended as {statuses}")
+    }
+  }
+
+  if committed == 0 or aborted == 0 { panic("the writers and the rescuers didn't race") }
   for shard in shards { shard.stop() }
 }
 
@@ -429,6 +555,7 @@ fn main() {
   confirmed_writes_survive_a_kill()
   an_update_is_finished_after_its_writer_dies()
   readers_never_see_half_an_update()
+  rescuers_finish_each_update_in_all_of_its_records_or_none()
   the_largest_requests_work()
   a_long_pinned_history_does_not_hold_up_other_records()
   a_full_shard_still_serves_reads_and_finishes_updates()

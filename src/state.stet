@@ -123,6 +123,7 @@ pub State is saved_state.Stored {
       // That rule depends on rows that the change didn't touch, so its proof goes by `is_valid`.
       proved require if before.is_valid() { have_one_stage and after.is_valid() }
       proved require after.is_as_new_as(before)
+      proved require if before.is_valid() { after.keeps_word_of(before) }
     }
   }
 }
@@ -186,6 +187,21 @@ pub spec fn State.is_as_new_as(self, earlier: State) -> Bool {
   every key: Key { @current_number(key) >= earlier.current_number(key) }
 }
 
+// Nothing that `earlier` knew of a version has been taken back. Each change keeps this too.
+spec fn State.keeps_word_of(self, earlier: State) -> Bool {
+  every id: VersionId { status.may_become(earlier.status(id), @status(id)) }
+}
+
+// A lead decides its update just once. If anyone's COMMIT of it succeeds, or their ABORT is too
+// late, then nobody's ABORT succeeds, either before or afterward. These are the states that those
+// two requests leave behind.
+pub proof fn a_lead_has_one_outcome(lead: VersionId, on_commit: State, on_abort: State) {
+  require on_commit.keeps_word_of(on_abort) or on_abort.keeps_word_of(on_commit)
+
+  claim not (on_commit.status(lead) is :committed | :forgotten
+    and on_abort.status(lead) is :aborted)
+}
+
 // ## Reading
 
 fn State.current_number(self, key: Key) -> Number { @records.get(key)?.current else 0 }
@@ -222,8 +238,9 @@ pub fn State.fetch(self, id: VersionId) -> Frozen<Version>? {
 pub fn State.status(self, id: VersionId) -> Status {
   place = (id.key, id.number)
   if @prepared_ids.has(place) { return :prepared }
-  if @versions.has(place) or @retired_ids.has(place) { return :committed }
+  if @versions.has(place) { return :committed }
   if @aborted_ids.has(place) { return :aborted }
+  if @retired_ids.has(place) { return :committed }
   if id.number < @forgotten_below(id.key) { :forgotten } else { :unseen }
 }
 
@@ -341,7 +358,7 @@ pub fn State.commit(edit self, id: VersionId) -> Number fails Refusal {
       and @differs_only_in(old self, id)
   }
 
-  claim not @is_pending(id)
+  claim if (old self).is_valid() { not @is_pending(id) }
   claim every other: VersionId {
     other == id or @is_pending(other) == (old self).is_pending(other)
   }
@@ -354,7 +371,7 @@ pub fn State.commit(edit self, id: VersionId) -> Number fails Refusal {
     :unseen => fail Refusal.missing
     :aborted => fail Refusal.aborted
     :committed | :forgotten => return current_number
-    :prepared => {}
+    :prepared => if id.number == current_number { return current_number }
   }
 
   @prepared_ids.remove((id.key, id.number))
@@ -415,9 +432,29 @@ pub fn State.stale_after(
   last: VersionId?,
   limit: PageSize,
 ) -> List<VersionId> {
+  claim result.size <= limit
+  claim every id in result { @is_stale(id, min_age, now) and follows(id, last) }
+  claim every i in 1..result.size { follows(result[i], result[i - 1]) }
+  claim every id: VersionId {
+    if @is_stale(id, min_age, now) and follows(id, last) {
+      result.has(id) or (result.size == limit and follows(id, result.last()))
+    }
+  }
+
   var walk = @prepared_ids.all(), page = List<VersionId>()
   if last is some(id) { walk = walk.after((id.key, id.number)) }
   for row in take walk {
+    invariant page.size < limit
+    invariant every id in page { @is_stale(id, min_age, now) and follows(id, last) }
+    invariant every i in 1..page.size { follows(page[i], page[i - 1]) }
+    invariant every id: VersionId {
+      if _rest.rows_left().get((id.key, id.number)) is not none {
+        follows(id, last) and follows(id, page.last())
+      } else {
+        not (@is_stale(id, min_age, now) and follows(id, last)) or page.has(id)
+      }
+    }
+
     if @age_of(row.value(), now) < min_age { continue }
     (key, number) = row.key()
     page.push(VersionId { key, number })
@@ -425,6 +462,10 @@ pub fn State.stale_after(
   }
 
   page
+}
+
+spec fn State.is_stale(self, id: VersionId, min_age: Int, now: Moment) -> Bool {
+  @prepared_ids.row((id.key, id.number)) is some(prepared) and @age_of(prepared, now) >= min_age
 }
 
 // ## Retiring
@@ -478,11 +519,48 @@ pub fn State.remembered_count(self) -> Size { @retired_ids.size() }
 
 // Forgets the `count` versions that were retired first.
 pub fn State.forget_oldest(edit self, count: Size) {
-  for (key, number) in @retired_ids.all_by(it => it.turn).limit(count).keys() {
+  claim @has_forgotten((old self).retired_first(count), old self)
+
+  places = @retired_first(count)
+  for at, (key, number) in places {
+    invariant @has_forgotten(places[..at], old self)
+
     @retired_ids.remove((key, number))
-    record = @records.get(key) else panic("a retired version has a newer one")
-    @records.put(key, Record { ..record, forgotten_below: max(record.forgotten_below, number + 1) })
+    @forget_below(key, number + 1)
   }
+}
+
+fn State.retired_first(self, count: Size) -> List<(Key, Number)> {
+  claim result.size <= count
+  claim every place in result { @retired_ids.row(place) is not none }
+  claim every place: (Key, Number) {
+    if @retired_ids.row(place) is some(turn) and not result.has(place) {
+      result.size == count and every first in result { (@retired_ids.row(first) else turn) <= turn }
+    }
+  }
+
+  @retired_ids.all_by(it => it.turn).limit(count).keys()
+}
+
+fn State.forget_below(edit self, key: Key, number: Number) {
+  record = @records.get(key) else panic("only a record that has been committed forgets anything")
+  @records.put(key, Record { ..record, forgotten_below: max(record.forgotten_below, number) })
+}
+
+// Just these versions are no longer remembered. Each record has forgotten the numbers up to the
+// highest of them, and no more than that or what it had already. Nothing else has changed.
+spec fn State.has_forgotten(self, places: [(Key, Number)], before: State) -> Bool {
+  identical(self, State { ..before, records: @records, retired_ids: @retired_ids })
+    and (every place: (Key, Number) {
+      @retired_ids.row(place)
+        == if places.has(place) { none } else { before.retired_ids.row(place) }
+    })
+    and (every (key, number) in places { number < @forgotten_below(key) })
+    and every key: Key {
+      (now, was) = (@forgotten_below(key), before.forgotten_below(key))
+      @records.row(key)?.current == before.records.row(key)?.current
+        and (now == was or (now > was and places.has((key, now - 1))))
+    }
 }
 
 // ## Paging
@@ -565,7 +643,6 @@ fn State.move_old_version(edit self, first_start: Moment) fails Refusal {
   } else if @old_current.all().limit(1).to_list().first() is some((key, version)) {
     @old_current.remove(key)
     @prepare(key, version, first_start)
-    _ = @commit(VersionId { key, number: version.number })
-    @records.put(key, Record { current: version.number, forgotten_below: version.number })
+    @forget_below(key, @commit(VersionId { key, number: version.number }))
   }
 }

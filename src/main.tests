@@ -267,6 +267,15 @@ test "an abort stops a prepare that hasn't arrived, and no other" {
   })
 }
 
+test "on a full disk, an abort of a version that was never seen changes nothing" {
+  with_server(() => {
+    set_disk_fault(:full)
+    expect send("rescuer", "ABORT z@1\nSTATUS z@1") == "ERR full\nOK none"
+    set_disk_fault(:ok)
+    expect send("writer", "PREPARE z@1 x") == "OK"
+  })
+}
+
 // Two rescuers send ABORT, since the second's may find the first's before that's on disk.
 test "whatever fails while a commit races aborts, what anyone was told stays true" {
   with_server(() => {

@@ -9,11 +9,11 @@ import server/listener
 
 type Shard { process: exec.Child, port: net.Port }
 
-fn start_shard(index: u8, memory: Setting = "1G") -> Shard {
+fn start_shard(index: u8, memory: Setting = "1G", options: List<Text> = []) -> Shard {
   program = Env.get("PROGRAM") else panic("PROGRAM isn't set")
   first_port = settings.port("PORT") else panic("PORT isn't set")
   port = net.Port(Int(first_port) + index)
-  arguments: List<Text> = ["--listen", "127.0.0.1:{port}", "--data", "shard-{index}"]
+  arguments: List<Text> = ["--listen", "127.0.0.1:{port}", "--data", "shard-{index}"] + options
   :started(process) = exec.start(exec.any_program(program, arguments), exec.Start {
     output: :pipe,
     error: :inherit,
@@ -306,7 +306,10 @@ fn the_largest_requests_work() {
   version = "{largest_note(0, number)} {"v".repeat(1 << 20)}"
   client.must_get("PREPARE {version}", "OK")
   client.must_get("FETCH {key}@{number}", "OK {version}")
+  client.must_get("STALE 0", "OK {key}@{number}")
+  client.must_get("STALE 1000000000 {key}@{number}", "OK")
   client.must_get("COMMIT {key}@{number}", "OK {key}@{number}")
+  client.must_get("STATUS {key}@{number}", "OK committed")
   client.must_get("OPEN", "OK")
   client.must_get("GET {key}", "OK {version}")
 
@@ -330,14 +333,16 @@ fn write_long_history(shard: Shard, record: Str) {
   })
 }
 
-fn Client.wait_until_retired(edit self, id: Str) {
+fn Client.wait_for(edit self, request: Str, wanted: Str) {
   for _ in 0..300 {
-    if @ask("FETCH {id}") == "ERR missing" { return }
+    if @ask(request) == wanted { return }
     _ = tasks.sleep(100ms)
   }
 
-  panic("{id} wasn't retired")
+  panic("{request} never gave {wanted}")
 }
+
+fn Client.wait_until_retired(edit self, id: Str) { @wait_for("FETCH {id}", "ERR missing") }
 
 fn a_long_pinned_history_does_not_hold_up_other_records() {
   shard = start_shard(5)
@@ -350,6 +355,27 @@ fn a_long_pinned_history_does_not_hold_up_other_records() {
 
   reader.must_get("CLOSE", "OK")
   for id in ["a@1", "a@5999"] { reader.wait_until_retired(id) }
+  shard.stop()
+}
+
+fn a_long_history_is_forgotten_oldest_first() {
+  remembering = start_shard(18)
+  var writer = remembering.connect()
+  write_long_history(remembering, "b")
+  for number in 1..6_000 { writer.wait_until_retired("b@{number}") }
+  for number in [1, 2] {
+    writer.must_get("PREPARE a@{number} x", "OK")
+    writer.must_get("COMMIT a@{number}", "OK a@{number}")
+  }
+
+  writer.wait_until_retired("a@1")
+  for number in 1..6_000 { writer.must_get("STATUS b@{number}", "OK committed") }
+  remembering.stop()
+
+  shard = start_shard(18, options: ["--remember", "1"])
+  var client = shard.connect()
+  for number in 1..6_000 { client.wait_for("STATUS b@{number}", "OK forgotten") }
+  client.must_get("STATUS a@1", "OK committed")
   shard.stop()
 }
 
@@ -558,6 +584,7 @@ fn main() {
   rescuers_finish_each_update_in_all_of_its_records_or_none()
   the_largest_requests_work()
   a_long_pinned_history_does_not_hold_up_other_records()
+  a_long_history_is_forgotten_oldest_first()
   a_full_shard_still_serves_reads_and_finishes_updates()
   stalled_readers_hold_up_nobody_on_a_full_shard()
   a_full_shard_commits_what_stalled_readers_are_fetching()

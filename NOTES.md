@@ -24,19 +24,14 @@ None.
 - There's no sign-in and no encryption. Anyone who can reach the port can read and write every record.
 - Writers number their updates and are trusted, and so are the notes that a reader brings.
 - A repeated prepare must give its names in the same order, or it gets `ERR conflict`.
-- An abort is remembered for good, even if its version was never seen. PREPARE and COMMIT of that
-  version then get `ERR aborted`, even if its record is newer.
-- A retired version still counts as committed until it's forgotten. A prepare of it gets `OK` and
-  stores nothing, whatever its note and value are, since there's nothing left to compare them with.
-- A shard remembers the `--remember` versions that it retired last. Those that one sweep retires
-  count in order of key and then number. Once one is forgotten, so is every lower number of its
-  record that's neither held nor remembered, for good.
-- A commit of a forgotten id gets `OK` with the current id. One of a version that was never seen
-  gets `ERR missing`.
-- In an older folder, each number below a record's current one that isn't held is forgotten, and
-  prepared versions are aged from this program's first start there.
-- An age is the whole seconds since the version was first prepared here, by the shard's clock, and
-  is never below 0. Neither a repeated prepare nor a restart resets it.
+- PREPARE and COMMIT of an aborted version get `ERR aborted`, even if its record is newer.
+- A prepare of a retired version that's still remembered gets `OK` and stores nothing, whatever its
+  note and value are, since there's nothing left to compare them with.
+- The versions that one sweep retires count as retired in order of key and then number.
+- Raising `--remember` brings back nothing that was forgotten. After it's lowered, a shard forgets
+  about a million versions every six seconds.
+- A commit of a forgotten id gets `OK` with the current id, even if that version never arrived.
+- Neither a repeated prepare nor a restart resets an age.
 - A prepared version is kept even after its record has moved past it.
 - FETCH, CHECK, PENDING, STALE and STATUS don't need an open read.
 - A second GET of a record in one read gives the newest committed version, which may have changed.

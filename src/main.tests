@@ -642,6 +642,7 @@ test "a value is stored once, whatever then happens to its version" (steps: List
 const old_journal: [u8] = embed "old_journal.bin"
 
 test "whatever fails while an earlier build's data is upgraded, each version keeps its stage" {
+  set_time_limit(120s)
   files: List<(Str, [u8])> = [("data/state.0", []), ("data/state.1", old_journal)]
   scenarios.run(
     main,

@@ -39,6 +39,8 @@ None.
 - All versions are held in memory as well as on disk. Once about 70% of memory is in use, a prepare
   or an abort of a version that was never seen gets `ERR full`, and just above that so does a read's
   21st record. Commits, other aborts, repeated prepares and smaller reads go on.
+- A shard whose memory is full stays full until a version is aborted or retired, or 2 MiB comes free
+  in another way, as when reads close.
 - Large requests don't queue for memory. A CHECK or a PREPARE that doesn't fit loses its connection.
 - An open read keeps its versions even if the shard fills.
 - On a full disk, commits and aborts may get `ERR full` too. The version can still be fetched.

@@ -11,6 +11,7 @@ import server/saved_state
 import ./pins { Pins }
 import ./reads { OpenRead, SharedPins }
 import ./retiring { Remember }
+import ./room { Room, SharedRoom }
 import ./state { State, database }
 import ./talk
 
@@ -53,7 +54,9 @@ fn main() {
   system.private_file_modes()  // so that this machine's other users can't read what it saves
   options = cli.read<Options>("shard")
   folder: Path = options.data?.path() else "data"
-  with saved_state.Store = database.open_in(folder), SharedPins = Pins.new() {
+  with saved_state.Store = database.open_in(folder),
+      SharedPins = Pins.new(),
+      SharedRoom = Room.new() {
     database.upkeep().run(() => {
       state.move_old_versions(state.save_first_start())
       serve(options.listen, options.remember)

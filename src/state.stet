@@ -235,6 +235,8 @@ pub fn State.fetch(self, id: VersionId) -> Frozen<Version>? {
   @versions.get((id.key, id.number))
 }
 
+pub fn State.held_count(self) -> Size { @versions.size() }
+
 pub fn State.status(self, id: VersionId) -> Status {
   place = (id.key, id.number)
   if @prepared_ids.has(place) { return :prepared }

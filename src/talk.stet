@@ -2,7 +2,6 @@
 // disk, and so never waits for a write.
 import error
 import net
-import server/config
 import server/listener
 import server/rules
 import server/saved_state
@@ -11,6 +10,7 @@ import ./notes { Key, Version, VersionId }
 import ./protocol { Query, Write }
 import ./reads { OpenRead, SharedPins }
 import ./refusal { Refusal }
+import ./room
 import ./state { State, database }
 
 const pending_page_size = 1_000
@@ -115,7 +115,7 @@ fn save(request: Write) -> Text {
 
   match request {
     :prepare(key, version) => {
-      has_room = has_room_for_new_id()
+      has_room = room.has_room_for_new_id()
       database.change(rules.no_caller(), (state, _) => {
         is_new = state.status(VersionId { key, number: version.number }) is :unseen
         if is_new and not has_room { fail Refusal.full }
@@ -135,7 +135,7 @@ fn save(request: Write) -> Text {
       "OK {id.key}@{number}"
     }
     :abort(id) => {
-      has_room = has_room_for_new_id()
+      has_room = room.has_room_for_new_id()
       database.change(rules.no_caller(), (state, tx) => {
         is_new = state.status(id) is :unseen
         if is_new and not has_room { fail Refusal.full }
@@ -147,9 +147,6 @@ fn save(request: Write) -> Text {
     }
   }
 }
-
-// The store's own limit is too late, since by then the runtime stops any large request.
-fn has_room_for_new_id() -> Bool { config.has_memory_for_growth(3 * notes.max_value_size) }
 
 fn answer(request: Query, edit open_read: OpenRead?) -> Reply {
   proved require if request is :check(gathered) { notes.has_one_note_each(gathered) }

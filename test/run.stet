@@ -577,6 +577,48 @@ fn a_full_shard_only_aborts_what_it_has_seen() {
   shard.stop()
 }
 
+// The pause is long enough for the runtime to free the buffer that it wrote the last value from.
+fn a_full_shard_stays_full_until_a_version_is_removed() {
+  shard = start_shard(19, memory: "256M")
+  var client = shard.connect()
+  _ = client.fill_with("v".repeat(1 << 20))
+  var number = 1
+  while client.ask("PREPARE small@{number} x") == "OK" { number += 1 }
+
+  _ = tasks.sleep(2s)
+  client.must_get("ABORT z@1", "ERR full")
+  client.must_get("PREPARE small@{number} x", "ERR full")
+
+  for id in ["k0@1", "k1@1"] { client.must_get("ABORT {id}", "OK") }
+  client.must_get("ABORT z@1", "OK")
+  client.must_get("PREPARE small@{number} x", "OK")
+  shard.stop()
+}
+
+// Only about half of what the reads took comes free, so they get 20 MiB to fill.
+fn a_shard_that_reads_filled_has_room_once_they_close() {
+  shard = start_shard(20, memory: "256M")
+  var writer = shard.connect()
+  _ = writer.fill_with("v".repeat(1 << 20))
+  for n in 0..20 { writer.must_get("ABORT k{n}@1", "OK") }
+
+  var readers = List<Client>()
+  while writer.ask("PREPARE small@{readers.size + 1} x") == "OK" {
+    var reader = shard.connect()
+    reader.must_get("OPEN", "OK")
+    for key in List.filled_by(1_000, n => longest_key(readers.size * 1_000 + n)) {
+      reader.must_get("GET {key}", "OK {key}@0")
+    }
+
+    readers.push(take reader)
+  }
+
+  writer.must_get("PREPARE more@1 x", "ERR full")
+  for edit reader in readers { reader.must_get("CLOSE", "OK") }
+  writer.must_get("PREPARE more@1 x", "OK")
+  shard.stop()
+}
+
 fn main() {
   confirmed_writes_survive_a_kill()
   an_update_is_finished_after_its_writer_dies()
@@ -592,4 +634,6 @@ fn main() {
   a_small_full_shard_serves_long_values()
   a_full_shard_answers_large_requests()
   a_full_shard_only_aborts_what_it_has_seen()
+  a_full_shard_stays_full_until_a_version_is_removed()
+  a_shard_that_reads_filled_has_room_once_they_close()
 }

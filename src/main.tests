@@ -169,6 +169,62 @@ test "whatever fails, confirmed writes are kept, and the writer can finish by re
   })
 }
 
+// ## Committing with a base
+
+test "a version is committed if its record is at the base, and is otherwise aborted" {
+  with_server(() => {
+    // There's no rival.
+    expect send("writer", "PREPARE stock@10 100\nCOMMIT stock@10 0") == "OK\nOK stock@10"
+    expect send("writer", "PREPARE stock@11 90\nCOMMIT stock@11 10") == "OK\nOK stock@11"
+    expect get("reader", "stock") == "OK stock@11 90"
+
+    // Two writers have read 11.
+    expect send("writer", "PREPARE stock@12 80\nPREPARE stock@13 85") == "OK\nOK"
+    expect send("writer", "COMMIT stock@12 11") == "OK stock@12"
+    expect send("writer", "COMMIT stock@13 11") == "ERR changed"
+    kill()
+    start([])
+    expect get("later", "stock") == "OK stock@12 80"
+    expect send("later", "STATUS stock@13\nPENDING") == "OK aborted\nOK"
+    expect send("later", "COMMIT stock@13 12\nCOMMIT stock@13") == "ERR aborted\nERR aborted"
+    expect send("later", "PREPARE stock@14 75\nCOMMIT stock@14 12") == "OK\nOK stock@14"
+
+    // A bad base changes nothing.
+    expect send("later", "PREPARE stock@20 x") == "OK"
+    for base in ["20", "21", "-1", "stock@14", "14 14"] {
+      expect send("later", "COMMIT stock@20 {base}") == "ERR bad"
+    }
+
+    expect send("later", "PENDING") == "OK stock@20"
+
+    // A base may be too high or too low.
+    expect send("later", "COMMIT stock@20 17") == "ERR changed"
+    expect send("later", "COMMIT stock@21 14\nSTATUS stock@21") == "ERR missing\nOK none"
+    expect send("later", "PREPARE stock@22 x\nCOMMIT stock@22 0") == "OK\nERR changed"
+
+    expect send("later", "PREPARE stock@23 y\nCOMMIT stock@23") == "OK\nOK stock@23"
+  })
+}
+
+test "a commit with a base can be repeated until its version is forgotten" {
+  with_server(() => {
+    expect send("writer", "PREPARE a@2 x\nCOMMIT a@2 0\nCOMMIT a@2 0") == "OK\nOK a@2\nOK a@2"
+    expect get("reader", "a") == "OK a@2 x"
+    write("a@3", "x")
+    expect send("writer", "COMMIT a@2 0") == "OK a@3"
+    expect versions_left("a") == [2, 3]
+    close("reader")
+    expect versions_left("a") == [3]
+    expect send("writer", "COMMIT a@2 0\nSTATUS a@2") == "OK a@3\nOK committed"
+
+    // The shard can no longer tell a@2 from a@1, which never arrived.
+    restart_remembering(0)
+    wait(2s)
+    expect send("later", "COMMIT a@1 0\nCOMMIT a@2 0") == "ERR forgotten\nERR forgotten"
+    expect statuses("later", "a", 3) == "forgotten forgotten committed"
+  })
+}
+
 // ## Unfinished updates
 
 test "what a writer left unfinished can be listed, and then committed or aborted" {

@@ -19,6 +19,9 @@ pub type Value = Text where is_value(it)
 
 pub data VersionId { key: Key, number: Number }
 
+// A version, and the number of the one that its writer read.
+pub data Based { id: VersionId, base: Number } where base < id.number
+
 // Says which version of a record this is, and which other records its update changed.
 pub data Note { key: Key, number: Number, others: Others }
 

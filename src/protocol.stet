@@ -1,5 +1,5 @@
 // Parses requests and words replies. README.md describes the protocol.
-import ./notes { Key, Note, Number, Others, Value, Version, VersionId }
+import ./notes { Based, Key, Note, Number, Others, Value, Version, VersionId }
 import ./refusal { Refusal }
 import ./status { Status }
 
@@ -8,7 +8,11 @@ pub const max_line_size = 10 << 20
 
 pub type Request = write(Write) | query(Query)
 
-pub type Write = prepare(key: Key, version: Version) | commit(VersionId) | abort(VersionId)
+pub type Write =
+  | prepare(key: Key, version: Version)
+  | commit(VersionId)
+  | commit_based(Based)
+  | abort(VersionId)
 
 pub type Seconds = Int where 0 <= it <= 1_000_000_000
 
@@ -29,7 +33,7 @@ pub fn parse(line: [u8]) -> Request fails Refusal {
   (command, rest) = line.cut(' ')
   match command.utf8() else fail Refusal.unknown {
     "PREPARE" => :write(parse_prepare(required(rest)))
-    "COMMIT" => :write(:commit(parse_held_id(required(rest))))
+    "COMMIT" => :write(parse_commit(required(rest)))
     "ABORT" => :write(:abort(parse_held_id(required(rest))))
     "PENDING" => :query(:pending(if rest is none { none } else { parse_id(required(rest)) }))
     "STALE" => :query(parse_stale(required(rest)))
@@ -58,6 +62,15 @@ fn parse_prepare(arguments: Str) -> Write {
   if number == 0 { fail Refusal.bad }
   value = Value.of(rest else fail Refusal.bad) else fail Refusal.bad
   :prepare(key, Version { number, others, value })
+}
+
+fn parse_commit(arguments: Str) -> Write {
+  (word, rest) = arguments.cut(' ')
+  id = parse_held_id(word)
+  digits = rest else return :commit(id)
+  base = digits.parse_digits(10) else fail Refusal.bad
+  if base >= id.number { fail Refusal.bad }
+  :commit_based(Based { id, base })
 }
 
 fn parse_stale(arguments: Str) -> Query {

@@ -8,6 +8,16 @@ test "a malformed request is refused" {
     "PREPARE a@1+b@1 x",
     "PREPARE a@1 x\ry",
     "COMMIT a@0",
+    "COMMIT a@0 0",
+    "COMMIT a@2 ",
+    "COMMIT a@2  1",
+    "COMMIT a@2 1 ",
+    "COMMIT a@2 +1",
+    "COMMIT a@2 -0",
+    "COMMIT a@2 1.0",
+    "COMMIT a@2+b 1",
+    "COMMIT a@9223372036854775807 9223372036854775808",
+    "ABORT a@2 1",
     "ABORT a",
     "PENDING a",
     "STALE",
@@ -71,8 +81,18 @@ test "a version is sent in the form that it's prepared in" (key: Key, version: V
   expect parse("PREPARE {sent}") == :write(:prepare(key, version))
 }
 
+test "a base is read as it was sent, if it's below its version" (id: VersionId, base: Number) {
+  line = "COMMIT {id.key}@{id.number} {base}"
+  if base < id.number {
+    expect parse(line) == :write(:commit_based(Based { id, base }))
+  } else {
+    expect parse(line) fails :bad
+  }
+}
+
 test "no arguments make the parser panic" (arguments: List<u8>) {
-  command = each("PREPARE ", "PREPARE a@1", "CHECK a@1+", "FETCH ", "STALE ", "STALE 1 ")
+  command =
+    each("PREPARE ", "PREPARE a@1", "CHECK a@1+", "FETCH ", "STALE ", "STALE 1 ", "COMMIT a@9 ")
   _ = parse(concat([command, arguments])) catch _ { return }
 }
 

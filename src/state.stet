@@ -7,7 +7,7 @@ import tasks
 import server/rules
 import server/saved_state
 import server/store
-import ./notes { Key, Number, Version, VersionId }
+import ./notes { Based, Key, Number, Version, VersionId }
 import ./refusal { Refusal }
 import ./status { Status }
 
@@ -385,6 +385,24 @@ pub fn State.commit(edit self, id: VersionId) -> Number fails Refusal {
   if @records.has(id.key) { @superseded_ids.put((id.key, current_number), ()) }
   @records.put(id.key, Record { current: id.number, forgotten_below: @forgotten_below(id.key) })
   id.number
+}
+
+// `changed` isn't a failure, since a change that fails saves nothing, and its abort has to be
+// saved.
+pub type Outcome = committed(current: Number) | changed
+
+// Commits a prepared version if its record is still at the base, and otherwise aborts it. A version
+// that's already committed stays so, which makes this safe to repeat.
+pub fn State.commit_based(edit self, based: Based) -> Outcome fails Refusal {
+  Based { id, base } = based
+  match @status(id) {
+    :prepared if @current_number(id.key) != base => {
+      @abort(id)
+      :changed
+    }
+    :forgotten => fail Refusal.forgotten  // It may never have arrived, and a rival had this base.
+    else => :committed(@commit(id))
+  }
 }
 
 // Gives a version up for good, even if its prepare hasn't arrived yet.

@@ -104,6 +104,9 @@ fn save(request: Write) -> Text {
     match request {
       :prepare(_, _) => State.prepare returned _
       :commit(id) => any State.commit(_, _) returned number { result == "OK {id.key}@{number}" }
+      :commit_based(based) => any State.commit_based(_, _) returned outcome {
+        outcome is :committed(number) and result == "OK {based.id.key}@{number}"
+      }
       :abort(_) => State.abort returned _
     }
   }
@@ -133,6 +136,15 @@ fn save(request: Write) -> Text {
       })
 
       "OK {id.key}@{number}"
+    }
+    :commit_based(based) => {
+      outcome = database.change(rules.no_caller(), (state, tx) => {
+        tx.allow_when_full()
+        state.commit_based(based)
+      })
+
+      :committed(number) = outcome else fail Refusal.changed
+      "OK {based.id.key}@{number}"
     }
     :abort(id) => {
       has_room = room.has_room_for_new_id()

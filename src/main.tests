@@ -225,6 +225,33 @@ test "a commit with a base can be repeated until its version is forgotten" {
   })
 }
 
+test "a wrong base doesn't abort a part that has to follow its lead" {
+  with_server(() => {
+    write("header@4", "old")
+    expect send("writer", "PREPARE boxes@5+header x\nPREPARE header@5+boxes new") == "OK\nOK"
+    expect send("writer", "COMMIT boxes@5 0") == "OK boxes@5"
+    expect send("writer", "COMMIT header@5 0") == "ERR bad"
+    expect get("reader", "header") == "OK header@4 old"
+    expect send("reader", "FETCH header@5\nPENDING") == "OK header@5+boxes new\nOK header@5"
+    expect send("writer", each("COMMIT header@5", "COMMIT header@5 4")) == "OK header@5"
+  })
+}
+
+test "a lead is first in byte order among all of its note's keys" {
+  (others, reply) = each(
+    ("", "ERR changed"),
+    ("+m", "ERR changed"),
+    ("+z+n", "ERR changed"),
+    ("+m/1", "ERR changed"),
+    ("+z+a", "ERR bad"),
+    ("+a+z", "ERR bad"),
+    ("+Z", "ERR bad"),
+  )
+  with_server(() => {
+    expect send("writer", "PREPARE m@5{others} x\nCOMMIT m@5 4") == "OK\n{reply}"
+  })
+}
+
 // ## Unfinished updates
 
 test "what a writer left unfinished can be listed, and then committed or aborted" {

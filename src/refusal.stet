@@ -1,7 +1,7 @@
 // Why a request was refused. The client gets "ERR" and the case's name.
 pub type Refusal =
   | unknown    // There's no such command.
-  | bad        // An argument is missing, malformed or over its limit.
+  | bad        // An argument is missing, malformed or over its limit, or a base can't be accepted.
   | missing    // This shard doesn't hold that version.
   | conflict   // The record has a different version with that number.
   | committed  // The version can't be aborted, because it has been committed.

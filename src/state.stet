@@ -397,12 +397,19 @@ pub fn State.commit_based(edit self, based: Based) -> Outcome fails Refusal {
   Based { id, base } = based
   match @status(id) {
     :prepared if @current_number(id.key) != base => {
+      // Any other part has to follow its lead, which may be committed already.
+      if not @is_lead(id) { fail Refusal.bad }
       @abort(id)
       :changed
     }
     :forgotten => fail Refusal.forgotten  // It may never have arrived, and a rival had this base.
     else => :committed(@commit(id))
   }
+}
+
+// An update's lead is its record whose key is first in byte order.
+fn State.is_lead(self, id: VersionId) -> Bool {
+  @fetch(id) is some(held) and held.read(version => version.others.all(other => id.key <= other))
 }
 
 // Gives a version up for good, even if its prepare hasn't arrived yet.

@@ -225,6 +225,54 @@ test "a commit with a base can be repeated until its version is forgotten" {
   })
 }
 
+test "when writers commit at once with one base, just one of them wins" {
+  with_server(() => {
+    write("a@1", "x")
+    numbers = [3, 4, 2]
+    for n in numbers { expect send("writer", "PREPARE a@{n} v{n}") == "OK" }
+    replies = simulate(only: [], () => tasks.map(numbers, n => send("w{n}", "COMMIT a@{n} 1")))
+    winner = numbers[replies.find_where(it => it != "ERR changed") else panic("nobody won")]
+    expect replies.sorted() == ["ERR changed", "ERR changed", "OK a@{winner}"]
+    expect get("reader", "a") == "OK a@{winner} v{winner}"
+    expect send("reader", "PENDING") == "OK"
+  })
+}
+
+test "whatever fails while commits race with one base, one wins, and each reply stays true" {
+  with_server(() => {
+    for n in [1, 2] { expect send("writer", "PREPARE a@{n} x") == "OK" }
+    replies = simulate(() => tasks.map([1, 2], n => send("w{n}", "COMMIT a@{n} 0")))
+    power_loss()
+    start([])
+    for at, reply in replies {
+      status = send("later", "STATUS a@{at + 1}")
+      if reply.starts_with("OK") { expect status == "OK committed" }
+      if reply == "ERR changed" { expect status == "OK aborted" }
+    }
+
+    // Both writers send theirs again.
+    winners = [2, 1].filter(n => send("later", "COMMIT a@{n} 0").starts_with("OK"))
+    expect winners.size == 1
+    expect get("reader", "a") == "OK a@{winners[0]} x"
+    expect send("later", "COMMIT a@{3 - winners[0]}") == "ERR aborted"
+  })
+}
+
+test "a writer isn't told that its record has changed until the abort is on disk" {
+  with_server(() => {
+    write("a@1", "one")
+    expect send("writer", "PREPARE a@2 two") == "OK"
+    set_disk_fault(:slow(2s))
+    expect write_bytes("writer", "COMMIT a@2 0\n", 1s).bytes().is_empty()
+    expect write_bytes("writer", "", 10s).bytes() == "ERR changed\n"
+    power_loss()
+    set_disk_fault(:ok)
+    start([])
+    expect send("later", "COMMIT a@2") == "ERR aborted"
+    expect get("reader", "a") == "OK a@1 one"
+  })
+}
+
 test "a wrong base doesn't abort a part that has to follow its lead" {
   with_server(() => {
     write("header@4", "old")

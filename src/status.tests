@@ -26,6 +26,10 @@ fn every_id() -> List<Id> {
   keys.flat_map(key => List.filled_by(last_number, i => (key, i + 1)))
 }
 
+// Half of b's versions belong to an update that a leads.
+fn is_lead(id: Id) -> Bool { id.0 == "a" or id.1 % 2 == 0 }
+fn note(id: Id) -> Text { "{id.0}@{id.1}{if is_lead(id) { "+c" } else { "+a" }}" }
+
 fn Model.send(self, request: Str) -> Text {
   write_bytes("run{@start_count}", "{request}\n", 10s).bytes().utf8_lossy().trim_suffix("\n")
 }
@@ -48,6 +52,16 @@ fn Model.commit(edit self, id: Id) -> Text {
   }
 
   "OK {key}@{@current.get(key) else 0}"
+}
+
+fn Model.commit_based(edit self, id: Id, base: Int) -> Text {
+  (key, number) = id
+  if base >= number { return "ERR bad" }
+  if @fates.get(id) == :forgotten { return "ERR forgotten" }
+  if @fates.get(id) != :prepared or base == (@current.get(key) else 0) { return @commit(id) }
+  if not is_lead(id) { return "ERR bad" }
+  @fates[id] = :aborted
+  "ERR changed"
 }
 
 fn Model.abort(edit self, id: Id) -> Text {
@@ -88,17 +102,22 @@ fn Model.restart(edit self) {
 fn Model.take_random_step(edit self) {
   (key, number) = (keys[@rng.below(keys.size)], @rng.below(last_number) + 1)
   id = (key, number)
-  match @rng.below(16) {
+  match @rng.below(22) {
     0 => @restart()
     1 => {
       expect @send("OPEN\nGET {key}").starts_with("OK\nOK ")
       @pinned_from = Map.of_pairs([(key, @current.get(key) else 0)])
     }
     2 | 3 => expect @send("ABORT {key}@{number}") == @abort(id)
-    4..=6 => expect @send("PREPARE {key}@{number} x") == @prepare(id)
+    4..=6 => expect @send("PREPARE {note(id)} x") == @prepare(id)
     7..=9 => expect @send("COMMIT {key}@{number}") == @commit(id)
+    10..=15 => {
+      if @rng.below(3) > 0 { expect @send("PREPARE {note(id)} x") == @prepare(id) }
+      base = if @rng.below(2) == 0 { @current.get(key) else 0 } else { @rng.below(number) }
+      expect @send("COMMIT {key}@{number} {base}") == @commit_based(id, base)
+    }
     else => {
-      expect @send("PREPARE {key}@{number} x") == @prepare(id)
+      expect @send("PREPARE {note(id)} x") == @prepare(id)
       expect @send("COMMIT {key}@{number}") == @commit(id)
     }
   }
@@ -127,7 +146,7 @@ test "whatever is sent, each version has the status that a model gives it" (seed
   scenarios.run(main.main, autostart: false, () => {
     var model = Model { rng: random.new(seed) }
     model.restart()
-    for _ in 0..30 {
+    for _ in 0..42 {
       model.take_random_step()
       model.expect_statuses()
     }

@@ -290,6 +290,71 @@ fn rescuers_finish_each_update_in_all_of_its_records_or_none() {
   for shard in shards { shard.stop() }
 }
 
+// ## Commits with a base
+
+fn a_shipment_with_a_wrong_base_is_given_up_whole() {
+  (a, b) = (start_shard(21), start_shard(22))
+  var boxes = a.connect(), header = b.connect()
+  boxes.must_get("PREPARE boxes@5+header three", "OK")
+  header.must_get("PREPARE header@5+boxes sent", "OK")
+  boxes.must_get("COMMIT boxes@5 0", "OK boxes@5")
+  header.must_get("COMMIT header@5", "OK header@5")
+
+  boxes.must_get("PREPARE boxes@6+header four", "OK")
+  header.must_get("PREPARE header@6+boxes delayed", "OK")
+  boxes.must_get("COMMIT boxes@6 0", "ERR changed")
+  header.must_get("ABORT header@6", "OK")
+
+  boxes.must_get("OPEN", "OK")
+  header.must_get("OPEN", "OK")
+  boxes.must_get("GET boxes", "OK boxes@5+header three")
+  header.must_get("GET header", "OK header@5+boxes sent")
+  header.must_get("CHECK boxes@5+header header@5+boxes", "OK whole")
+  a.stop()
+  b.stop()
+}
+
+// Returns the stock's number and its count.
+fn Client.read_stock(edit self) -> (Int, Int) {
+  @must_get("OPEN", "OK")
+  Found { note, value } = @ask_for_version("GET stock")
+  number = note.trim_prefix("stock@").to_int() else panic("{note} isn't the stock")
+  (number, value.to_int() else panic("{value} isn't a count"))
+}
+
+// Takes 250 doses, one at a time, and returns how often it had to start one again.
+fn take_doses(shard: Shard, writer: Int) -> Int {
+  var client = shard.connect(), number = 0, taken = 0, retries = 0
+  while taken < 250 {
+    (base, count) = client.read_stock()
+    number = (max(number, base) / writer_count + 1) * writer_count + writer
+    client.must_get("PREPARE stock@{number} {count - 1}", "OK")
+    reply = client.ask("COMMIT stock@{number} {base}")
+    if reply == "OK stock@{number}" {
+      taken += 1
+    } else if reply == "ERR changed" {
+      retries += 1
+    } else {
+      panic("a commit gave {reply}")
+    }
+  }
+
+  retries
+}
+
+fn writers_that_give_a_base_lose_no_dose() {
+  shard = start_shard(23)
+  var client = shard.connect()
+  client.must_get("PREPARE stock@1 1000", "OK")
+  client.must_get("COMMIT stock@1 0", "OK stock@1")
+  retries = tasks.map_index(writer_count, writer => take_doses(shard, writer)).sum()
+  if retries == 0 { panic("the writers didn't race") }
+  (_, count) = client.read_stock()
+  if count != 0 { panic("{count} doses are left") }
+  client.must_get("PENDING", "OK")
+  shard.stop()
+}
+
 // ## Sizes
 
 fn longest_key(n: Int) -> Text { n.zero_pad(100) }
@@ -312,6 +377,11 @@ fn the_largest_requests_work() {
   client.must_get("STATUS {key}@{number}", "OK committed")
   client.must_get("OPEN", "OK")
   client.must_get("GET {key}", "OK {version}")
+
+  for (n, base, reply) in [(1, 0, "OK {longest_key(1)}@{number}"), (2, number - 1, "ERR changed")] {
+    client.must_get("PREPARE {largest_note(n, number)} {"v".repeat(1 << 20)}", "OK")
+    client.must_get("COMMIT {longest_key(n)}@{number} {base}", reply)
+  }
 
   // Each note is newer than the next, so all but the first are torn.
   gathered = List.filled_by(1_000, n => largest_note(n, number - n))
@@ -503,7 +573,7 @@ fn a_small_full_shard_serves_long_values() {
   roomier = start_shard(10, memory: "59M")
   var filler = roomier.connect()
   value = "v".repeat(1 << 20)
-  for number in 1..=5 { filler.must_get("PREPARE long@{number} {value}", "OK") }
+  for number in 1..=7 { filler.must_get("PREPARE long@{number} {value}", "OK") }
   _ = filler.fill_with("v".repeat(30_000))
   roomier.stop()
 
@@ -523,6 +593,8 @@ fn a_small_full_shard_serves_long_values() {
     ("COMMIT long@1", "OK long@3"),
     ("COMMIT long@2", "OK long@3"),
     ("COMMIT long@4", "OK long@4"),
+    ("COMMIT long@6 4", "OK long@6"),
+    ("COMMIT long@7 4", "ERR changed"),
     ("ABORT long@5", "OK"),
   ]
   for (request, reply) in steps {
@@ -577,6 +649,21 @@ fn a_full_shard_only_aborts_what_it_has_seen() {
   shard.stop()
 }
 
+fn a_full_shard_takes_commits_with_a_base() {
+  shard = start_shard(24, memory: "64M")
+  var client = shard.connect()
+  for id in ["a@1", "a@2"] { client.must_get("PREPARE {id} x", "OK") }
+  _ = client.fill_with("v".repeat(30_000))
+  var number = 1
+  while client.ask("PREPARE small@{number} x") == "OK" { number += 1 }
+
+  client.must_get("PREPARE small@{number} x", "ERR full")
+  client.must_get("COMMIT a@1 0", "OK a@1")
+  client.must_get("COMMIT a@2 0", "ERR changed")
+  client.must_get("STATUS a@2", "OK aborted")
+  shard.stop()
+}
+
 // The pause is long enough for the runtime to free the buffer that it wrote the last value from.
 fn a_full_shard_stays_full_until_a_version_is_removed() {
   shard = start_shard(19, memory: "256M")
@@ -624,6 +711,8 @@ fn main() {
   an_update_is_finished_after_its_writer_dies()
   readers_never_see_half_an_update()
   rescuers_finish_each_update_in_all_of_its_records_or_none()
+  a_shipment_with_a_wrong_base_is_given_up_whole()
+  writers_that_give_a_base_lose_no_dose()
   the_largest_requests_work()
   a_long_pinned_history_does_not_hold_up_other_records()
   a_long_history_is_forgotten_oldest_first()
@@ -634,6 +723,7 @@ fn main() {
   a_small_full_shard_serves_long_values()
   a_full_shard_answers_large_requests()
   a_full_shard_only_aborts_what_it_has_seen()
+  a_full_shard_takes_commits_with_a_base()
   a_full_shard_stays_full_until_a_version_is_removed()
   a_shard_that_reads_filled_has_room_once_they_close()
 }

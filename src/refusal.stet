@@ -6,7 +6,6 @@ pub type Refusal =
   | conflict   // The record has a different version with that number.
   | committed  // The version can't be aborted, because it has been committed.
   | aborted    // The version can't be prepared or committed, because it has been aborted.
-  | changed    // The record wasn't at the commit's base, so the version has been aborted.
   | forgotten  // The shard no longer knows whether the version was committed.
   | not_open   // The connection has no open read.
   | expired    // Its read has been open for too long.

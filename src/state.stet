@@ -387,13 +387,48 @@ pub fn State.commit(edit self, id: VersionId) -> Number fails Refusal {
   id.number
 }
 
-// `changed` isn't a failure, since a change that fails saves nothing, and its abort has to be
-// saved.
+// `changed` isn't a failure, or the store wouldn't save its abort.
 pub type Outcome = committed(current: Number) | changed
 
 // Commits a prepared version if its record is still at the base, and otherwise aborts it. A version
 // that's already committed stays so, which makes this safe to repeat.
 pub fn State.commit_based(edit self, based: Based) -> Outcome fails Refusal {
+  spec was = (old self).status(based.id)
+  spec was_at = (old self).current_number(based.id.key)
+
+  claim match was {
+    :prepared if was_at == based.base => succeeds and result == :committed(based.id.number)
+    :prepared if (old self).leads_its_update(based.id) => succeeds and result == :changed
+    :prepared => fails :bad
+    :committed => succeeds and result == :committed(was_at)
+    :aborted => fails :aborted
+    :forgotten => fails :forgotten
+    :unseen => fails :missing
+  }
+
+  claim if fails or was != :prepared { identical(self, old self) }
+  claim if (old self).is_valid() and succeeds {
+    @status(based.id) == (if result is :changed { Status.aborted } else { Status.committed })
+      and @differs_only_in(old self, based.id)
+  }
+
+  // No write is lost: the only version that it can replace is the one that its writer read.
+  claim if (old self).is_valid() {
+    every key: Key {
+      if key == based.id.key and was == :prepared and was_at == based.base {
+        @first_read(key) == (old self).fetch(based.id) and @current_number(key) == based.id.number
+      } else {
+        @first_read(key) == (old self).first_read(key)
+      }
+    }
+  }
+
+  // It never takes away a version that has to follow its lead, which a reader may need.
+  claim every other: VersionId {
+    @fetch(other) == (old self).fetch(other)
+      or (other == based.id and was == :prepared and (old self).leads_its_update(other))
+  }
+
   Based { id, base } = based
   match @status(id) {
     :prepared if @current_number(id.key) != base => {
@@ -407,9 +442,42 @@ pub fn State.commit_based(edit self, based: Based) -> Outcome fails Refusal {
   }
 }
 
+spec fn State.leads_its_update(self, id: VersionId) -> Bool {
+  @versions.row((id.key, id.number)) is some(version)
+    and not any other in version.others { other < id.key }
+}
+
 // An update's lead is its record whose key is first in byte order.
 fn State.is_lead(self, id: VersionId) -> Bool {
   @fetch(id) is some(held) and held.read(version => version.others.all(other => id.key <= other))
+}
+
+// Once one prepared version has been committed with a base, no other can be, in any later state.
+pub fn a_base_has_one_winner(
+  edit state: State,
+  first: Based,
+  edit later: State,
+  second: Based,
+) -> ProofOnly<Bool> fails Refusal {
+  claim if succeeds { result }
+
+  spec are_rivals = state.is_valid()
+    and (first.id.key, first.base) == (second.id.key, second.base)
+    and state.status(first.id) is :prepared
+    and later.status(second.id) is :prepared
+  first_outcome = state.commit_based(first)
+  spec is_later = later.is_as_new_as(state)
+  second_outcome = later.commit_based(second)
+  proof_only(
+    not (are_rivals and is_later) or first_outcome is :changed or second_outcome is :changed
+  )
+}
+
+// A version that's been aborted, as by `ERR changed`, is out of first reads in any later state.
+pub proof fn an_aborted_version_is_never_read(id: VersionId, state: State, later: State) {
+  require state.status(id) is :aborted and later.is_valid() and later.keeps_word_of(state)
+
+  claim later.first_read(id.key)?.number != id.number
 }
 
 // Gives a version up for good, even if its prepare hasn't arrived yet.

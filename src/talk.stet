@@ -105,7 +105,8 @@ fn save(request: Write) -> Text {
       :prepare(_, _) => State.prepare returned _
       :commit(id) => any State.commit(_, _) returned number { result == "OK {id.key}@{number}" }
       :commit_based(based) => any State.commit_based(_, _) returned outcome {
-        outcome is :committed(number) and result == "OK {based.id.key}@{number}"
+        (outcome is :committed(number) and result == "OK {based.id.key}@{number}")
+          or (outcome is :changed and result == "ERR changed")
       }
       :abort(_) => State.abort returned _
     }
@@ -113,8 +114,9 @@ fn save(request: Write) -> Text {
 
   // It makes the change that was asked for, and no other.
   claim before State.prepare(_, key, version, _) { request == :prepare(key, version) }
-  claim before State.commit(_, id) { request == :commit(id) }
-  claim before State.abort(_, id) { request == :abort(id) }
+  claim before State.commit_based(_, based) { request == :commit_based(based) }
+  claim before State.commit(_, id) { request == :commit(id) or is_based(request, id) }
+  claim before State.abort(_, id) { request == :abort(id) or is_based(request, id) }
 
   match request {
     :prepare(key, version) => {
@@ -143,8 +145,7 @@ fn save(request: Write) -> Text {
         state.commit_based(based)
       })
 
-      :committed(number) = outcome else fail Refusal.changed
-      "OK {based.id.key}@{number}"
+      if outcome is :committed(number) { "OK {based.id.key}@{number}" } else { "ERR changed" }
     }
     :abort(id) => {
       has_room = room.has_room_for_new_id()
@@ -158,6 +159,11 @@ fn save(request: Write) -> Text {
       "OK"
     }
   }
+}
+
+// A commit with a base either commits its version or aborts it.
+spec fn is_based(request: Write, id: VersionId) -> Bool {
+  request is :commit_based(based) and based.id == id
 }
 
 fn answer(request: Query, edit open_read: OpenRead?) -> Reply {

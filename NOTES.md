@@ -44,8 +44,6 @@
   about a million versions every six seconds.
 - With no base, a commit of a forgotten id gets `OK` with the current id, even if that version never
   arrived.
-- A commit with a base commits a prepared version if its record is at that number. Otherwise it aborts
-  the version in the same step, and gets `ERR changed` once that's on disk.
 - A base that's malformed, or isn't below its version's number, gets `ERR bad` whatever that version's
   status is.
 - Neither a repeated prepare nor a restart resets an age.
@@ -60,7 +58,8 @@
   in another way, as when reads close.
 - Large requests don't queue for memory. A CHECK or a PREPARE that doesn't fit loses its connection.
 - An open read keeps its versions even if the shard fills.
-- On a full disk, commits and aborts may get `ERR full` too. The version can still be fetched.
+- On a full disk, commits and aborts may get `ERR full` too, even in place of `ERR changed`. The
+  version can still be fetched.
 - A connection whose first line could be a browser's gets `ERR unknown`. So to prepare the value
   `HTTP/1.1` for a key that begins with `/`, send any other request first.
 - A connection is closed after ten minutes of silence, if one request takes a minute to arrive, or if

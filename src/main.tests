@@ -273,6 +273,16 @@ test "a writer isn't told that its record has changed until the abort is on disk
   })
 }
 
+test "on a full disk, a commit with a wrong base leaves its version prepared" {
+  with_server(() => {
+    expect send("writer", "PREPARE a@2 x") == "OK"
+    set_disk_fault(:full)
+    expect send("writer", "COMMIT a@2 1\nFETCH a@2") == "ERR full\nOK a@2 x"
+    set_disk_fault(:ok)
+    expect send("writer", "COMMIT a@2 1") == "ERR changed"
+  })
+}
+
 test "a wrong base doesn't abort a part that has to follow its lead" {
   with_server(() => {
     write("header@4", "old")

@@ -69,3 +69,71 @@ README.md said that a write makes the change that was asked for. In a scratch co
 commit a version before it compared the base. All 107 claims were still proved, though five tests
 failed. README.md now says that this part is only tested, and that no proof covers running out of
 memory or disk.
+
+## 2027-01-07, a second review, at 583fcac
+The code is as it was at the first review, so its bug is still open. I looked where it didn't.
+
+### Bug 1: a small shard that a read has filled stops retiring, even after the read closes
+**Input.** Start a new shard with `STET_MEMORY=32M` and `--remember 0`. The key is 100 `k`s.
+1. On one connection, send `OPEN` and `GET key`.
+2. On another, send `PREPARE key@n x` and `COMMIT key@n` for n = 1, 2, 3…, one request at a time, until
+   a prepare gets `ERR full`. That's about 61,000 versions, and took 77 seconds.
+3. Send `CLOSE` on the first, and disconnect both. Wait, and send `FETCH key@1` and `PREPARE z@1 x`.
+
+**The right answer** is `ERR missing` and `OK`, within seconds. No read needs the old versions, so
+SPEC.md and rule 5 have them retired. README.md says that this happens every second, and that a shard
+has room again "once the reads that filled it close".
+
+**What it did.** In four runs of four, 150 seconds after the CLOSE, `key@1` could still be fetched and
+the prepare got `ERR full`, on a shard with one live record of one byte. It kept logging "can't retire
+old versions yet: memory is full, so nothing was saved". After a restart it took a prepare, but still
+couldn't retire. A restart at 64M cured it.
+
+- With 300 such records, a restart cured one run of four. In two others it made room for just 201 and
+  1,719 small prepares.
+- It also happened with the default `--remember`: at 32M with keys of 60 or 100 characters, and in one
+  run of three at 48M, with 300 records and keys of 100. There it stopped partway, until a restart.
+- It didn't happen at 32M with keys of 12 or 36 characters (one run each), or at 64M to 256M.
+
+### Bug 2: a large folder from the first build takes minutes to open
+**Input.** Build d63dd4f, and run it with `STET_MEMORY=1G`. For i from 0 to 3,999,999, send
+`PREPARE ship/i@1 two boxes` and `COMMIT ship/i@1`. Stop it, and start today's build on its folder,
+which is 210 MB, with the same memory.
+
+**The right answer** is to be listening in seconds. The old build opens that folder in 3 seconds, and
+today's opens it in 6 once it's upgraded. README.md warns of the upgrade's memory, but not of a wait.
+
+**What it did.** It didn't listen for 282 seconds, and logged nothing to say that it was upgrading. A
+million records took 66 seconds. That's one run of each. It only happens once, and every record was
+there afterward.
+
+### For the owner to decide
+README.md or NOTES.md names each of these gaps, and the first review didn't list them. I tried each.
+1. **Two full shards can keep each other full.** I filled two 64M shards with `header/n@n+boxes/n`,
+   whose leads belonged on the other shard and never arrived. All 2,592 of a rescuer's aborts of those
+   leads got `ERR full`, so the procedures give no way to make room on either.
+2. **A shard that starts without its folder answers as if it were new.** It had committed the lead
+   `boxes@5`. Started on an empty folder, it said `OK boxes@0` to GET and `OK` to `ABORT boxes@5`,
+   which tells a rescuer to abort the rest. With `DATA_THERE=1` it refuses to start, but only its log
+   mentions that setting. An ABORT sent to the wrong shard gets `OK` too.
+3. **A commit with no base can get `OK` for a version that was refused.** With `--remember 0` and `s`
+   at 12, `PREPARE s@7+t x` got `ERR forgotten`, and `COMMIT s@7` then got `OK s@12`. A writer that
+   sends its prepares and its lead's commit together, and only checks the commit, goes on to commit
+   `t@7` alone.
+4. **One writer that gives no base can lose its change.** Two writers read `s@10`. After
+   `COMMIT s@12 10`, the other's `COMMIT s@11` gets `OK s@12`, just as if it had been applied first.
+
+### What else I tried, and found no bug in
+- Eight writers while I injected errors into the built program's system calls: no space, over quota,
+  failed writes and syncs, no file descriptors and slow syncs. It recovered by itself each time, and
+  every reply stayed true after a kill. That still isn't a disk that's really full.
+- 20 kills among 8,100 commits of 1 MiB values, 11 of them while the journal was being rewritten.
+- Floods of the largest CHECK and PREPARE, on empty and full shards. Large requests lost their
+  connections, as NOTES.md says, but small ones were all answered within a second.
+- 1,000 STALEs sent at once over a million prepared versions, and 4,000 open reads of one busy record.
+  Neither held up another client by more than about 0.1 seconds.
+- Aborting all that a full shard held, in random order. Room can come late: with 100-character keys,
+  there was none until over three quarters were aborted.
+- Full folders from the second layout, and upgrades from the first that ran out of memory and were
+  started again with more. Nothing was lost.
+- Half-closed connections, odd options, and a data folder that holds someone else's files.

@@ -295,6 +295,24 @@ test "a wrong base doesn't abort a part that has to follow its lead" {
   })
 }
 
+test "a base, right or wrong, doesn't commit a part ahead of its lead" {
+  with_server(() => {
+    write("boxes@1", "none")
+    expect send("writer", "PREPARE boxes@5+header three\nPREPARE header@5+boxes sent") == "OK\nOK"
+    expect send("writer", "COMMIT header@5 0\nCOMMIT header@5 3") == "ERR bad\nERR bad"
+    expect send("writer", "PENDING") == "OK boxes@5 header@5"
+    expect get("reader", "header") == "OK header@0"
+    expect send("writer", "COMMIT boxes@5 0\nABORT header@5") == "ERR changed\nOK"
+    expect send("writer", "COMMIT header@5 0") == "ERR aborted"
+
+    // This time the lead goes first.
+    expect send("writer", "PREPARE boxes@6+header three\nPREPARE header@6+boxes sent") == "OK\nOK"
+    expect send("writer", "COMMIT boxes@6 1") == "OK boxes@6"
+    expect send("writer", "COMMIT header@6 0") == "ERR bad"
+    expect send("writer", "COMMIT header@6\nCOMMIT header@6 0") == "OK header@6\nOK header@6"
+  })
+}
+
 test "a lead is first in byte order among all of its note's keys" {
   (others, reply) = each(
     ("", "ERR changed"),

@@ -423,7 +423,8 @@ pub fn State.commit_based(edit self, based: Based) -> Outcome fails Refusal {
     }
   }
 
-  // It never takes away a version that has to follow its lead, which a reader may need.
+  // It never decides a version that has to follow its lead, or takes it away from a reader.
+  claim if not (old self).leads_its_update(based.id) { identical(self, old self) }
   claim every other: VersionId {
     @fetch(other) == (old self).fetch(other)
       or (other == based.id and was == :prepared and (old self).leads_its_update(other))

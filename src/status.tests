@@ -58,8 +58,9 @@ fn Model.commit_based(edit self, id: Id, base: Int) -> Text {
   (key, number) = id
   if base >= number { return "ERR bad" }
   if @fates.get(id) == :forgotten { return "ERR forgotten" }
-  if @fates.get(id) != :prepared or base == (@current.get(key) else 0) { return @commit(id) }
+  if @fates.get(id) != :prepared { return @commit(id) }
   if not is_lead(id) { return "ERR bad" }
+  if base == (@current.get(key) else 0) { return @commit(id) }
   @fates[id] = :aborted
   "ERR changed"
 }

@@ -115,8 +115,8 @@ fn save(request: Write) -> Text {
   // It makes the change that was asked for, and no other.
   claim before State.prepare(_, key, version, _) { request == :prepare(key, version) }
   claim before State.commit_based(_, based) { request == :commit_based(based) }
-  claim before State.commit(_, id) { request == :commit(id) or is_based(request, id) }
-  claim before State.abort(_, id) { request == :abort(id) or is_based(request, id) }
+  claim before State.commit(_, id) { request == :commit(id) }
+  claim before State.abort(_, id) { request == :abort(id) }
 
   match request {
     :prepare(key, version) => {
@@ -159,11 +159,6 @@ fn save(request: Write) -> Text {
       "OK"
     }
   }
-}
-
-// A commit with a base either commits its version or aborts it.
-spec fn is_based(request: Write, id: VersionId) -> Bool {
-  request is :commit_based(based) and based.id == id
 }
 
 fn answer(request: Query, edit open_read: OpenRead?) -> Reply {

@@ -1,16 +1,7 @@
 # Notes
 
 ## Open questions
-1. **Is `ERR bad` right for a wrong base on a record that isn't its update's lead?** The ticket would
-   abort that version, but its lead may be committed already, and readers may need it (rules 2 and
-   9). So nothing changes. A right base commits it, as the ticket says.
-2. **Is `OK` right for a version that's already committed, whatever the base?** The ticket would
-   abort it, since the record has moved on, but rule 8 forbids that. Bases aren't saved, so the shard
-   can't tell a true repeat from one with another base. Rule 11 is about the commit that took effect.
-3. **Is `ERR forgotten` right for a base on a forgotten id?** `OK` could break rule 11, if that
-   version never arrived, and `ERR changed` could break rule 8.
-4. **Should aborts ever be forgotten?** Each `ERR changed` leaves one for good, as the ticket and rule
-   8 ask. So rule 10 covers the commits that succeed, and writers that keep colliding fill a shard.
+None.
 
 ## What must always hold
 1. A set that's approved as whole never pairs part of an update with an older version of another
@@ -25,10 +16,11 @@
    opposite, whatever arrives late and after any crash.
 9. If writers and rescuers follow README.md's procedures, no update is committed in one record and
    aborted in another, however they race.
-10. A record that's committed over and over, with no read open, doesn't use ever more memory.
-11. Of two versions of a record that are committed with the same base, at most one gets `OK`, however
-    they race.
+10. A record whose commits keep succeeding, with no read open, doesn't use ever more memory.
+11. Of two prepared versions of a record that are committed with the same base, at most one gets `OK`,
+    however they race.
 12. A version that got `ERR changed` is never shown by a first read, even after a crash.
+13. A commit with a base never commits or aborts a version that isn't its update's lead.
 
 ## Other rules
 - Anyone may finish an update. Its lead, the record whose key is first in byte order, decides

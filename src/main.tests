@@ -283,15 +283,15 @@ test "on a full disk, a commit with a wrong base leaves its version prepared" {
   })
 }
 
-test "a wrong base doesn't abort a part that has to follow its lead" {
+test "a base is refused on a part that has to follow its lead, even once that's committed" {
   with_server(() => {
     write("header@4", "old")
     expect send("writer", "PREPARE boxes@5+header x\nPREPARE header@5+boxes new") == "OK\nOK"
     expect send("writer", "COMMIT boxes@5 0") == "OK boxes@5"
-    expect send("writer", "COMMIT header@5 0") == "ERR bad"
+    expect send("writer", "COMMIT header@5 {each(0, 4)}") == "ERR bad"
     expect get("reader", "header") == "OK header@4 old"
     expect send("reader", "FETCH header@5\nPENDING") == "OK header@5+boxes new\nOK header@5"
-    expect send("writer", each("COMMIT header@5", "COMMIT header@5 4")) == "OK header@5"
+    expect send("writer", "COMMIT header@5") == "OK header@5"
   })
 }
 

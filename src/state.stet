@@ -368,14 +368,17 @@ pub fn State.commit(edit self, id: VersionId) -> Number fails Refusal {
   // A commit neither stores a version nor takes one away.
   claim identical(@versions, old @versions)
 
-  current_number = @current_number(id.key)
   match @status(id) {
-    :unseen => fail Refusal.missing
+    :prepared => @commit_prepared(id)
+    :committed | :forgotten => @current_number(id.key)
     :aborted => fail Refusal.aborted
-    :committed | :forgotten => return current_number
-    :prepared => if id.number == current_number { return current_number }
+    :unseen => fail Refusal.missing
   }
+}
 
+fn State.commit_prepared(edit self, id: VersionId) -> Number {
+  current_number = @current_number(id.key)
+  if id.number == current_number { return current_number }
   @prepared_ids.remove((id.key, id.number))
   if id.number < current_number {
     @superseded_ids.put((id.key, id.number), ())
@@ -390,16 +393,16 @@ pub fn State.commit(edit self, id: VersionId) -> Number fails Refusal {
 // `changed` isn't a failure, or the store wouldn't save its abort.
 pub type Outcome = committed(current: Number) | changed
 
-// Commits a prepared version if its record is still at the base, and otherwise aborts it. A version
+// Commits a prepared lead if its record is still at the base, and otherwise aborts it. A version
 // that's already committed stays so, which makes this safe to repeat.
 pub fn State.commit_based(edit self, based: Based) -> Outcome fails Refusal {
   spec was = (old self).status(based.id)
   spec was_at = (old self).current_number(based.id.key)
 
   claim match was {
+    :prepared if not (old self).leads_its_update(based.id) => fails :bad
     :prepared if was_at == based.base => succeeds and result == :committed(based.id.number)
-    :prepared if (old self).leads_its_update(based.id) => succeeds and result == :changed
-    :prepared => fails :bad
+    :prepared => succeeds and result == :changed
     :committed => succeeds and result == :committed(was_at)
     :aborted => fails :aborted
     :forgotten => fails :forgotten
@@ -415,7 +418,7 @@ pub fn State.commit_based(edit self, based: Based) -> Outcome fails Refusal {
   // No write is lost: the only version that it can replace is the one that its writer read.
   claim if (old self).is_valid() {
     every key: Key {
-      if key == based.id.key and was == :prepared and was_at == based.base {
+      if succeeds and key == based.id.key and was == :prepared and was_at == based.base {
         @first_read(key) == (old self).fetch(based.id) and @current_number(key) == based.id.number
       } else {
         @first_read(key) == (old self).first_read(key)
@@ -432,14 +435,16 @@ pub fn State.commit_based(edit self, based: Based) -> Outcome fails Refusal {
 
   Based { id, base } = based
   match @status(id) {
-    :prepared if @current_number(id.key) != base => {
-      // Any other part has to follow its lead, which may be committed already.
-      if not @is_lead(id) { fail Refusal.bad }
-      @abort(id)
+    :prepared if not @is_lead(id) => fail Refusal.bad  // Its lead may go either way.
+    :prepared if @current_number(id.key) == base => :committed(@commit_prepared(id))
+    :prepared => {
+      @abort_prepared(id)
       :changed
     }
+    :committed => :committed(@current_number(id.key))
+    :aborted => fail Refusal.aborted
     :forgotten => fail Refusal.forgotten  // It may never have arrived, and a rival had this base.
-    else => :committed(@commit(id))
+    :unseen => fail Refusal.missing
   }
 }
 
@@ -500,18 +505,20 @@ pub fn State.abort(edit self, id: VersionId) fails Refusal {
   claim @versions.differs_only_at(old @versions, (id.key, id.number))
   claim @fetch(id) == if succeeds { none } else { (old self).fetch(id) }
 
-  place = (id.key, id.number)
   match @status(id) {
-    :unseen => @aborted_ids.put(place, ())
-    :prepared => {
-      @prepared_ids.remove(place)
-      @versions.remove(place)
-      @aborted_ids.put(place, ())
-    }
+    :unseen => @aborted_ids.put((id.key, id.number), ())
+    :prepared => @abort_prepared(id)
     :aborted => {}
     :committed => fail Refusal.committed
     :forgotten => fail Refusal.forgotten
   }
+}
+
+fn State.abort_prepared(edit self, id: VersionId) {
+  place = (id.key, id.number)
+  @prepared_ids.remove(place)
+  @versions.remove(place)
+  @aborted_ids.put(place, ())
 }
 
 pub fn State.prepared_after(self, last: VersionId?, limit: PageSize) -> List<VersionId> {

@@ -1,57 +1,8 @@
 // Tries the built server, for what a simulation can't show: real sockets, signals and sizes.
 //
-// It runs in an empty folder, with the program's path in PROGRAM and free ports from PORT up.
-import exec
-import net
-import settings
+// It runs in an empty folder.
 import tasks
-import server/listener
-
-type Shard { process: exec.Child, port: net.Port }
-
-fn start_shard(index: u8, memory: Setting = "1G", options: List<Text> = []) -> Shard {
-  program = Env.get("PROGRAM") else panic("PROGRAM isn't set")
-  first_port = settings.port("PORT") else panic("PORT isn't set")
-  port = net.Port(Int(first_port) + index)
-  arguments: List<Text> = ["--listen", "127.0.0.1:{port}", "--data", "shard-{index}"] + options
-  :started(process) = exec.start(exec.any_program(program, arguments), exec.Start {
-    output: :pipe,
-    error: :inherit,
-    settings: [exec.EnvVar { name: "STET_MEMORY", value: memory }],
-  }) else panic("the server didn't start")
-
-  if Exec.stream(process, :output)?.next() is none { panic("the server didn't get ready") }
-  Shard { process, port }
-}
-
-fn Shard.stop(self) {
-  if exec.stop(@process, :term, 10s) is not :exited(0) { panic("the server didn't stop cleanly") }
-}
-
-type Client { socket: net.Conn, connection: listener.Connection }
-
-fn Shard.connect(self) -> Client {
-  socket = net.connect("127.0.0.1", @port)
-  connection = listener.wrap_outgoing(socket.id(), 60s)
-  Client { socket, connection }
-}
-
-fn Client.ask(edit self, request: Str) -> Text {
-  @connection.send("{request}\n")
-  @connection.read_line(2 << 20).utf8_lossy()
-}
-
-fn Shard.ask_once(self, request: Str) -> Text {
-  var client = @connect()
-  client.ask(request)
-}
-
-fn Client.must_get(edit self, request: Str, wanted: Str) {
-  reply = @ask(request)
-  if reply != wanted {
-    panic("{request.first_bytes(80)} gave {reply.first_bytes(80)}")
-  }
-}
+import ./shards { Client, Shard, longest_key, start_shard }
 
 // ## A crash
 
@@ -61,7 +12,7 @@ fn confirmed_writes_survive_a_kill() {
   writer.must_get("PREPARE header@1+boxes 40 doses", "OK")
   writer.must_get("COMMIT header@1", "OK header@1")
   writer.must_get("PREPARE header@2+boxes 50 doses", "OK")
-  _ = exec.stop(killed.process, :kill, 10s)
+  killed.kill()
 
   shard = start_shard(0)
   var reader = shard.connect()
@@ -121,14 +72,14 @@ fn write_updates(shards: [Shard], writer: Int) {
 
 data Found { note: Text, value: Text }
 
-fn Client.ask_for_version(edit self, request: Str) -> Found {
-  reply = @ask(request)
+fn ask_for_version(edit client: Client, request: Str) -> Found {
+  reply = client.ask(request)
   (note, value) = (reply.strip_prefix("OK ") else panic("{request} gave {reply}")).cut(' ')
   Found { note, value: value else "nothing yet" }
 }
 
-fn Client.check(edit self, gathered: [Found]) -> Text {
-  @ask("CHECK {gathered.map(found => found.note).join(" ")}")
+fn check(edit client: Client, gathered: [Found]) -> Text {
+  client.ask("CHECK {gathered.map(found => found.note).join(" ")}")
 }
 
 // Reads all three records as README.md says to.
@@ -136,17 +87,17 @@ fn read_whole(edit clients: List<Client>) -> List<Found> {
   var gathered = List<Found>()
   for at, record in records {
     clients[at].must_get("OPEN", "OK")
-    gathered.push(clients[at].ask_for_version("GET {record}"))
+    gathered.push(ask_for_version(edit clients[at], "GET {record}"))
   }
 
-  if clients[0].check(gathered).strip_prefix("OK torn ") is some(ids) {
+  if check(edit clients[0], gathered).strip_prefix("OK torn ") is some(ids) {
     for id in ids.split(' ') {
       at = records.find(id.cut('@').0) else panic("{id} wasn't read")
-      gathered[at] = clients[at].ask_for_version("FETCH {id}")
+      gathered[at] = ask_for_version(edit clients[at], "FETCH {id}")
     }
   }
 
-  if clients[1].check(gathered) != "OK whole" { panic("one round didn't mend {gathered}") }
+  if check(edit clients[1], gathered) != "OK whole" { panic("one round didn't mend {gathered}") }
   for edit client in clients { client.must_get("CLOSE", "OK") }
   gathered
 }
@@ -241,7 +192,7 @@ fn rescue_all(edit clients: List<Client>) {
 }
 
 // An abort of this id marks that they are.
-fn Client.are_writers_done(edit self) -> Bool { @ask("STATUS done@1") == "OK aborted" }
+fn are_writers_done(edit client: Client) -> Bool { client.ask("STATUS done@1") == "OK aborted" }
 
 fn rescuers_finish_each_update_in_all_of_its_records_or_none() {
   shards = List.filled_by(3, i => start_shard(u8(i + 15)))
@@ -259,7 +210,7 @@ fn rescuers_finish_each_update_in_all_of_its_records_or_none() {
     },
     () => tasks.map_index(2, _ => {
       var clients = shards.map(shard => shard.connect())
-      while not clients[0].are_writers_done() {
+      while not are_writers_done(edit clients[0]) {
         rescue_all(edit clients)
         _ = tasks.sleep(Duration.from_ms(Int(Random.below(50))))
       }
@@ -268,7 +219,7 @@ fn rescuers_finish_each_update_in_all_of_its_records_or_none() {
     }),
     () => tasks.map_index(reader_count, _ => {
       var clients = shards.map(shard => shard.connect())
-      while not clients[0].are_writers_done() { _ = read_whole(edit clients) }
+      while not are_writers_done(edit clients[0]) { _ = read_whole(edit clients) }
     }),
   )
 
@@ -315,9 +266,9 @@ fn a_shipment_with_a_wrong_base_is_given_up_whole() {
 }
 
 // Returns the stock's number and its count.
-fn Client.read_stock(edit self) -> (Int, Int) {
-  @must_get("OPEN", "OK")
-  Found { note, value } = @ask_for_version("GET stock")
+fn read_stock(edit client: Client) -> (Int, Int) {
+  client.must_get("OPEN", "OK")
+  Found { note, value } = ask_for_version(edit client, "GET stock")
   number = note.trim_prefix("stock@").to_int() else panic("{note} isn't the stock")
   (number, value.to_int() else panic("{value} isn't a count"))
 }
@@ -326,7 +277,7 @@ fn Client.read_stock(edit self) -> (Int, Int) {
 fn take_doses(shard: Shard, writer: Int) -> Int {
   var client = shard.connect(), number = 0, taken = 0, retries = 0
   while taken < 250 {
-    (base, count) = client.read_stock()
+    (base, count) = read_stock(edit client)
     number = (max(number, base) / writer_count + 1) * writer_count + writer
     client.must_get("PREPARE stock@{number} {count - 1}", "OK")
     reply = client.ask("COMMIT stock@{number} {base}")
@@ -349,15 +300,13 @@ fn writers_that_give_a_base_lose_no_dose() {
   client.must_get("COMMIT stock@1 0", "OK stock@1")
   retries = tasks.map_index(writer_count, writer => take_doses(shard, writer)).sum()
   if retries == 0 { panic("the writers didn't race") }
-  (_, count) = client.read_stock()
+  (_, count) = read_stock(edit client)
   if count != 0 { panic("{count} doses are left") }
   client.must_get("PENDING", "OK")
   shard.stop()
 }
 
 // ## Sizes
-
-fn longest_key(n: Int) -> Text { n.zero_pad(100) }
 
 // A note that names 99 other records, with the longest keys and number.
 fn largest_note(n: Int, number: Int) -> Text {
@@ -403,17 +352,6 @@ fn write_long_history(shard: Shard, record: Str) {
   })
 }
 
-fn Client.wait_for(edit self, request: Str, wanted: Str) {
-  for _ in 0..300 {
-    if @ask(request) == wanted { return }
-    _ = tasks.sleep(100ms)
-  }
-
-  panic("{request} never gave {wanted}")
-}
-
-fn Client.wait_until_retired(edit self, id: Str) { @wait_for("FETCH {id}", "ERR missing") }
-
 fn a_long_pinned_history_does_not_hold_up_other_records() {
   shard = start_shard(5)
   var reader = shard.connect()
@@ -450,10 +388,10 @@ fn a_long_history_is_forgotten_oldest_first() {
 }
 
 // Prepares k0@1, k1@1 and so on until memory is full, and returns how many there was room for.
-fn Client.fill_with(edit self, value: Str) -> Int {
+fn fill_with(edit client: Client, value: Str) -> Int {
   var prepared = 0
   loop {
-    match @ask("PREPARE k{prepared}@1 {value}") {
+    match client.ask("PREPARE k{prepared}@1 {value}") {
       "OK" => prepared += 1
       "ERR full" => return prepared
       reply => panic("a prepare gave {reply}")
@@ -467,7 +405,7 @@ fn a_full_shard_still_serves_reads_and_finishes_updates() {
   roomier = start_shard(6, memory: "272M")
   var filler = roomier.connect()
   value = "v".repeat(1 << 20)
-  prepared = filler.fill_with(value)
+  prepared = fill_with(edit filler, value)
   roomier.stop()
 
   shard = start_shard(6, memory: "256M")
@@ -501,7 +439,7 @@ fn stalled_readers_hold_up_nobody_on_a_full_shard() {
   shard = start_shard(7, memory: "256M")
   var writer = shard.connect(), reader = shard.connect()
   value = "v".repeat(1 << 20)
-  _ = writer.fill_with(value)
+  _ = fill_with(edit writer, value)
 
   requests_each = 8
   var stalled = List.filled_by(75, _ => shard.connect())
@@ -538,7 +476,7 @@ fn a_full_shard_commits_what_stalled_readers_are_fetching() {
   shard = start_shard(8, memory: "256M")
   var writer = shard.connect()
   value = "v".repeat(1 << 20)
-  _ = writer.fill_with(value)
+  _ = fill_with(edit writer, value)
 
   var stalled = List.filled_by(75, _ => shard.connect())
   for n, edit client in stalled {
@@ -557,7 +495,7 @@ fn a_full_shard_commits_what_stalled_readers_are_fetching() {
 fn a_full_shard_takes_many_commits_at_once() {
   shard = start_shard(9, memory: "256M")
   var filler = shard.connect()
-  prepared = filler.fill_with("v".repeat(1 << 20))
+  prepared = fill_with(edit filler, "v".repeat(1 << 20))
   _ = tasks.map_index(75, first => {
     var writer = shard.connect()
     for n in first..prepared by 75 { writer.must_get("COMMIT k{n}@1", "OK k{n}@1") }
@@ -574,7 +512,7 @@ fn a_small_full_shard_serves_long_values() {
   var filler = roomier.connect()
   value = "v".repeat(1 << 20)
   for number in 1..=7 { filler.must_get("PREPARE long@{number} {value}", "OK") }
-  _ = filler.fill_with("v".repeat(30_000))
+  _ = fill_with(edit filler, "v".repeat(30_000))
   roomier.stop()
 
   shard = start_shard(10, memory: "48M")
@@ -613,7 +551,7 @@ fn a_full_shard_answers_large_requests() {
   var filler = shard.connect()
   value = "v".repeat(1 << 20)
   filler.must_get("PREPARE long@1 {value}", "OK")
-  _ = filler.fill_with("v".repeat(30_000))
+  _ = fill_with(edit filler, "v".repeat(30_000))
 
   // Memory is measured roughly, so there may be room for another.
   var number = 2
@@ -637,7 +575,7 @@ fn a_full_shard_only_aborts_what_it_has_seen() {
   shard = start_shard(12, memory: "64M")
   var client = shard.connect()
   for id in ["a@1", "b@1"] { client.must_get("PREPARE {id} x", "OK") }
-  _ = client.fill_with("v".repeat(30_000))
+  _ = fill_with(edit client, "v".repeat(30_000))
   var number = 1
   while client.ask("PREPARE small@{number} x") == "OK" { number += 1 }
 
@@ -653,7 +591,7 @@ fn a_full_shard_takes_commits_with_a_base() {
   shard = start_shard(24, memory: "64M")
   var client = shard.connect()
   for id in ["a@1", "a@2"] { client.must_get("PREPARE {id} x", "OK") }
-  _ = client.fill_with("v".repeat(30_000))
+  _ = fill_with(edit client, "v".repeat(30_000))
   var number = 1
   while client.ask("PREPARE small@{number} x") == "OK" { number += 1 }
 
@@ -668,7 +606,7 @@ fn a_full_shard_takes_commits_with_a_base() {
 fn a_full_shard_stays_full_until_a_version_is_removed() {
   shard = start_shard(19, memory: "256M")
   var client = shard.connect()
-  _ = client.fill_with("v".repeat(1 << 20))
+  _ = fill_with(edit client, "v".repeat(1 << 20))
   var number = 1
   while client.ask("PREPARE small@{number} x") == "OK" { number += 1 }
 
@@ -686,7 +624,7 @@ fn a_full_shard_stays_full_until_a_version_is_removed() {
 fn a_shard_that_reads_filled_has_room_once_they_close() {
   shard = start_shard(20, memory: "256M")
   var writer = shard.connect()
-  _ = writer.fill_with("v".repeat(1 << 20))
+  _ = fill_with(edit writer, "v".repeat(1 << 20))
   for n in 0..20 { writer.must_get("ABORT k{n}@1", "OK") }
 
   var readers = List<Client>()

@@ -66,3 +66,38 @@ pub fn Client.wait_for(edit self, request: Str, wanted: Str) {
 pub fn Client.wait_until_retired(edit self, id: Str) { @wait_for("FETCH {id}", "ERR missing") }
 
 pub fn longest_key(n: Int) -> Text { n.zero_pad(100) }
+
+// Many connections, which share out a list of requests and send 50 of them at a time.
+pub type Crowd { members: List<Member> }
+type Member { client: Client, replies: List<Text> = [] }
+
+const requests_at_once = 50
+
+pub fn Shard.connect_crowd(self, size: Int) -> Crowd {
+  Crowd { members: List.filled_by(size, _ => Member { client: @connect() }) }
+}
+
+// Returns the replies in the order of the requests. It fails if a connection is lost.
+pub fn Crowd.ask(edit self, requests: [Text]) -> List<Text> {
+  share = requests.size.ceil_div(@members.size)
+  tasks.each(edit @members, (index, member) => {
+    member.replies.clear()
+    edit connection = member.client.connection
+    start = min(index * share, requests.size)
+    for batch in requests[start..].first_items(share).chunks(requests_at_once) {
+      connection.send(batch.join("\n") + "\n")
+      for _ in batch {
+        member.replies.push(connection.read_line(2 << 20).utf8_lossy())
+      }
+    }
+  })
+
+  @members.flat_map(member => member.replies)
+}
+
+// Each reply has to begin with `wanted`.
+pub fn Crowd.must_get(edit self, requests: [Text], wanted: Str) {
+  for at, reply in @ask(requests) {
+    if not reply.starts_with(wanted) { panic("{requests[at].first_bytes(200)} gave {reply}") }
+  }
+}

@@ -1,5 +1,7 @@
 // Starts the built server, whose path is in PROGRAM, and talks to it.
+import codec
 import exec
+import hashes
 import net
 import tasks
 import server/listener
@@ -67,6 +69,13 @@ pub fn Client.wait_until_retired(edit self, id: Str) { @wait_for("FETCH {id}", "
 
 pub fn longest_key(n: Int) -> Text { n.zero_pad(100) }
 
+// Keys that begin alike take less memory, and these don't.
+pub fn scattered_key(n: Int, size: Int) -> Text {
+  codec.hex(hashes.sha512("{n}")).first_bytes(size)
+}
+
+pub fn one_of<T: Copy>(choices: [T]) -> T { choices[Random.below(choices.size)] }
+
 // Many connections, which share out a list of requests and send 50 of them at a time.
 pub type Crowd { members: List<Member> }
 type Member { client: Client, replies: List<Text> = [] }
@@ -100,4 +109,18 @@ pub fn Crowd.must_get(edit self, requests: [Text], wanted: Str) {
   for at, reply in @ask(requests) {
     if not reply.starts_with(wanted) { panic("{requests[at].first_bytes(200)} gave {reply}") }
   }
+}
+
+// Prepares these versions, and returns those that there was room for.
+pub fn Crowd.prepare(edit self, ids: [Text], value: Str) -> List<Text> {
+  var prepared = List<Text>()
+  for at, reply in @ask(ids.map(id => "PREPARE {id} {value}")) {
+    match reply {
+      "OK" => prepared.push(ids[at])
+      "ERR full" => {}
+      else => panic("a prepare gave {reply}")
+    }
+  }
+
+  prepared
 }

@@ -21,6 +21,7 @@ None.
     however they race.
 12. A version that got `ERR changed` is never shown by a first read, even after a crash.
 13. A commit with a base never commits or aborts a version that isn't its update's lead.
+14. A shard retires the versions that no read needs, however full its memory is.
 
 ## Other rules
 - Anyone may finish an update. Its lead, the record whose key is first in byte order, decides
@@ -33,7 +34,8 @@ None.
   note and value are, since there's nothing left to compare them with.
 - The versions that one sweep retires count as retired in order of key and then number.
 - Raising `--remember` brings back nothing that was forgotten. After it's lowered, a shard forgets
-  about a million versions every six seconds.
+  about a million versions every six seconds. It retires and forgets more slowly with less than about
+  300 MiB free.
 - With no base, a commit of a forgotten id gets `OK` with the current id, even if that version never
   arrived.
 - A base that's malformed, or isn't below its version's number, gets `ERR bad` whatever that version's

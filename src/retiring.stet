@@ -8,10 +8,10 @@ import server/saved_state
 import ./notes { VersionId }
 import ./pins { Pins, ReadId }
 import ./reads { SharedPins }
-import ./state { State, database }
+import ./room
+import ./state { PageSize, State, database }
 
 const sweep_interval = 1s
-const batch_size = 5_000  // Clients are served between batches.
 
 // How many retired versions a shard remembers.
 pub type Remember = Int where 0 <= it <= 1_000_000_000
@@ -25,7 +25,8 @@ pub fn run(remember: Remember) {
 fn sweep(remember: Remember) {
   var last: VersionId? = none
   loop {
-    batch = sweep_batch(last)
+    batch_size = room.batch_size()
+    batch = sweep_batch(last, batch_size)
     forget_all_but(remember)  // This can't wait for the end, as a busy record may put that off.
     if batch.size < batch_size or tasks.sleep(0s) is not :woke { return }
     last = batch.last()
@@ -33,7 +34,7 @@ fn sweep(remember: Remember) {
 }
 
 // Looks at the next superseded versions after `last`, and returns them.
-pub fn sweep_batch(last: VersionId?) -> List<VersionId> {
+pub fn sweep_batch(last: VersionId?, batch_size: PageSize) -> List<VersionId> {
   // A version is only retired if it was superseded on disk, and then no read needed it.
   claim before SharedPins.is_needed(id, now) {
     Clock.monotonic() returned now
@@ -85,6 +86,7 @@ fn save_removal(ids: [VersionId]) {
 
 fn forget_all_but(remember: Remember) {
   while database.state().remembered_count() > remember {
+    batch_size = room.batch_size()
     database.change(rules.no_caller(), (state, tx) => {
       tx.allow_when_full()
       excess = state.remembered_count() - remember

@@ -1,7 +1,9 @@
 // Fills built shards with small prepares, which all have to be finished afterward.
 import random
 import tasks
-import ./shards { Crowd, scattered_key, start_shard }
+import ./shards { Client, Crowd, Shard, longest_key, one_of, scattered_key, start_shard }
+
+const max_connections_at_32m = 21
 
 // Prepares `id_for(0)`, `id_for(1)` and so on until memory is full, and returns those that fitted.
 fn fill(edit crowd: Crowd, value: Str, id_for: fn(Int) -> Text) -> List<Text> {
@@ -38,5 +40,65 @@ pub fn a_full_shard_commits_all_that_it_prepared(index: u8, memory: Setting, at_
   shard.stop()
 }
 
-// The gate has no time for 128M, which slow/largest.stet tries.
-fn main() { a_full_shard_commits_all_that_it_prepared(0, "64M", at_least: 75_000) }
+// Each read has as many records as the shard lets it, with the longest keys.
+fn open_large_reads(shard: Shard, count: Int, share_records: Bool) -> List<Client> {
+  var readers = List.filled_by(count, _ => shard.connect())
+  for index, edit reader in readers {
+    reader.must_get("OPEN", "OK")
+    for n in 0..1_000 {
+      key = longest_key(if share_records { n } else { index * 1_000 + n })
+      reply = reader.ask("GET {key}")
+      if reply == "ERR full" { break }
+      if reply != "OK {key}@0" { panic("a first read gave {reply}") }
+    }
+  }
+
+  readers
+}
+
+type Reads = none_open | before_filling | after_filling
+
+// Whatever else is using its memory, every request has to get its answer.
+fn any_full_shard_finishes_all_that_it_prepared(index: u8, reads: Reads) {
+  (key_size, versions_each) = (one_of([60, 100, 100]), one_of([1, 2, 8, 100]))
+  (value_size, remember) = (one_of([1, 1, 200]), one_of([0, 1_000_000_000, 1_000_000_000]))
+  (share_records, commits_in_4) = (one_of([true, false]), one_of([0, 3, 4, 4]))
+  drawn = (key_size, versions_each, value_size, remember, share_records, commits_in_4)
+  Log.line("shard {index} drew {drawn}")
+
+  shard = start_shard(index, memory: "32M", options: ["--remember", "{remember}"])
+  writer_count = 8
+  reader_count = max_connections_at_32m - writer_count
+  var crowd = shard.connect_crowd(writer_count), readers = List<Client>()
+  if reads is :before_filling {
+    readers = open_large_reads(shard, reader_count, share_records)
+  }
+
+  ids = fill(
+    edit crowd,
+    "v".repeat(value_size),
+    i => "{scattered_key(i / versions_each, key_size)}@{i + 1}",
+  )
+  if reads is :after_filling {
+    readers = open_large_reads(shard, reader_count, share_records)
+  }
+
+  requests = shuffled(ids).map(id => {
+    "{if Random.below(4) < commits_in_4 { "COMMIT" } else { "ABORT" }} {id}"
+  })
+
+  crowd.must_get(requests, "OK")
+  if crowd.ask(["PENDING"]) != ["OK"] { panic("some versions are still pending") }
+  for edit reader in readers { reader.must_get("CLOSE", "OK") }
+  shard.stop()
+}
+
+fn main() {
+  _ = tasks.all(
+    // The gate has no time for 128M, which slow/largest.stet tries.
+    () => a_full_shard_commits_all_that_it_prepared(0, "64M", at_least: 75_000),
+    () => tasks.map_index(Reads.all.size, i => {
+      any_full_shard_finishes_all_that_it_prepared(u8(i + 1), Reads.all[i])
+    }),
+  )
+}

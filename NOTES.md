@@ -22,6 +22,8 @@ None.
 12. A version that got `ERR changed` is never shown by a first read, even after a crash.
 13. A commit with a base never commits or aborts a version that isn't its update's lead.
 14. A shard retires the versions that no read needs, however full its memory is.
+15. However full its memory is, a shard can commit or abort every version that it has prepared, and
+    goes on answering small requests.
 
 ## Other rules
 - Anyone may finish an update. Its lead, the record whose key is first in byte order, decides
@@ -45,9 +47,11 @@ None.
 - FETCH, CHECK, PENDING, STALE and STATUS don't need an open read.
 - A second GET of a record in one read gives the newest committed version, which may have changed.
 - Records can't be deleted.
-- All versions are held in memory as well as on disk. Once about 70% of memory is in use, a prepare
-  or an abort of a version that was never seen gets `ERR full`, and just above that so does a read's
-  21st record. Commits, other aborts, repeated prepares and smaller reads go on.
+- All versions are held in memory as well as on disk. Once about 70% of memory is in use or set
+  aside, a prepare or an abort of a version that was never seen gets `ERR full`, and just above that
+  so does a read's 21st record. Commits, other aborts, repeated prepares and smaller reads go on.
+- Each version that's prepared or superseded has 160 bytes set aside, up to 12% of memory in all.
+- A shard takes a connection for each 1.5 MiB of memory, so 42 at 64M. Any more get `ERR busy`.
 - A shard whose memory is full stays full until a version is aborted or retired, or 2 MiB comes free
   in another way, as when reads close.
 - Large requests don't queue for memory. A CHECK or a PREPARE that doesn't fit loses its connection.

@@ -6,6 +6,7 @@ import cli
 import net
 import system
 import tasks
+import server/config
 import server/listener
 import server/saved_state
 import ./pins { Pins }
@@ -25,6 +26,12 @@ claim before SharedPins.add(_, key, pin) inside reads.without_waiting {
     pin == reads.pin_for(saved.first_read(key), pin.expires)
   }
 }
+
+// Whatever asks for memory leaves the room that commits, aborts and sweeps will need.
+claim never uses config.has_memory_for_growth except [
+  room.has_room_for_new_id,
+  room.has_room_for_large_read,
+]
 
 // Nothing retires a version without asking whether a read needs it.
 claim never uses State.retire except [retiring.sweep_batch]

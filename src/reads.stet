@@ -1,11 +1,11 @@
 // A connection's open read. Reads are kept in memory and not in the store, so that a reader never
 // waits for the disk or for a writer. A restart ends them all, along with their connections.
-import server/config
 import server/saved_state
 import ./mending
 import ./notes { Key, Note, Version, VersionId }
 import ./pins { Pin, Pins, ReadId }
 import ./refusal { Refusal }
+import ./room { PinRoom }
 import ./state { State, database }
 
 // Without a limit, one forgotten read would keep old versions forever.
@@ -22,7 +22,8 @@ pub type OpenRead { id: ReadId, expires: MonotonicTime, pinned: Map<Key, HeldPin
   // The pins that it removes are its own.
   claim every key, held in @pinned { held.read_id == @id and held.key == key }
 
-unique type HeldPin { read_id: ReadId, key: Key } cleanup SharedPins.remove(read_id, key)
+unique type HeldPin { read_id: ReadId, key: Key, room: PinRoom }
+  cleanup SharedPins.remove(read_id, key)
 
 pub fn open() -> OpenRead {
   claim SharedPins.new_read_id returned result.id
@@ -57,11 +58,11 @@ pub fn OpenRead.get(edit self, key: Key) -> Frozen<Version>? fails Refusal {
   if Clock.monotonic() >= @expires { fail Refusal.expired }
   if @pinned.has(key) { return database.state().first_read(key) }
   if @pinned.size == notes.max_records_per_read { fail Refusal.too_many }
-  if @pinned.size >= max_records_when_full and not config.has_memory_for_growth() {
+  if @pinned.size >= max_records_when_full and not room.has_room_for_large_read() {
     fail Refusal.full
   }
 
-  @pinned[key] = HeldPin { read_id: @id, key }
+  @pinned[key] = HeldPin { read_id: @id, key, room: room.take_for_pin(key) }
 
   // If anything waited between the read and its pin, a later version could be retired meanwhile.
   without_waiting(() => {

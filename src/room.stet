@@ -1,19 +1,36 @@
 // Decides what the shard has room for in memory.
 //
+// Commits, aborts and sweeps are never refused, yet they can take more memory than they free. So
+// room for that is set aside first, and whatever can be refused has to fit in the rest.
+//
 // The memory in use includes buffers that come and go. So a shard that's found to be full stays
 // full until a version is removed, or until more is free than those buffers can explain.
 import runtime
 import server/config
-import ./notes
+import ./notes { Key }
 import ./state { PageSize, database }
 
 // The store's own limit is too late, since by then the runtime stops any large request.
 const reserve = 3 * notes.max_value_size
 const max_buffer_size = 2 * notes.max_value_size
 
-pub shared port SharedRoom = Room { has_room }
+// A version's id moves from table to table until it's settled, and the gaps that it leaves are only
+// reused slowly. With the longest keys, that was measured at up to 100 bytes a version. It stays in
+// proportion to what the versions took to begin with, so a shard of small ones needn't keep more
+// than a part of its memory for it.
+const growth_per_unsettled_version = 160
+const max_growth_percent = 12  // of the memory limit
 
-pub type Room { held_when_full: Size? = none }
+// A read keeps two copies of each key in its connection's own memory, which the runtime leaves out
+// when it measures what's lasting.
+const bytes_per_pin_besides_keys = 150
+
+pub shared port SharedRoom = Room { has_room, pin_bytes, add_pin_bytes }
+
+pub type Room { held_when_full: Size? = none, bytes_in_pins: Int = 0 }
+
+// Counts one pin's memory as in use, until it's dropped.
+pub unique type PinRoom { bytes: Int } cleanup SharedRoom.add_pin_bytes(-bytes)
 
 type FreeMemory = too_little | barely_enough | plenty
 
@@ -31,13 +48,34 @@ fn Room.has_room(edit self, free: FreeMemory, held: Size) -> Bool {
   not is_full
 }
 
+fn Room.pin_bytes(self) -> Int { @bytes_in_pins }
+fn Room.add_pin_bytes(edit self, bytes: Int) { @bytes_in_pins += bytes }
+
+pub fn take_for_pin(key: Key) -> PinRoom {
+  bytes = 2 * key.size + bytes_per_pin_besides_keys
+  SharedRoom.add_pin_bytes(bytes)
+  PinRoom { bytes }
+}
+
 pub fn has_room_for_new_id() -> Bool {
   SharedRoom.has_room(free_memory(), database.state().held_count())
 }
 
+// On a small shard the program's code counts too, and the runtime would stop the reader first.
+pub fn has_room_for_large_read() -> Bool {
+  config.has_memory_for_growth(set_aside() + (runtime.read(:code_memory) else 0))
+}
+
 fn free_memory() -> FreeMemory {
-  if config.has_memory_for_growth(reserve + max_buffer_size) { return :plenty }
-  if config.has_memory_for_growth(reserve) { :barely_enough } else { :too_little }
+  needed = set_aside() + reserve
+  if config.has_memory_for_growth(needed + max_buffer_size) { return :plenty }
+  if config.has_memory_for_growth(needed) { :barely_enough } else { :too_little }
+}
+
+fn set_aside() -> Int {
+  limit = runtime.read(:memory_limit) else return 0
+  growth = database.state().unsettled_count() * growth_per_unsettled_version
+  min(growth, limit / 100 * max_growth_percent) + SharedRoom.pin_bytes()
 }
 
 // ## Batches

@@ -237,6 +237,9 @@ pub fn State.fetch(self, id: VersionId) -> Frozen<Version>? {
 
 pub fn State.held_count(self) -> Size { @versions.size() }
 
+// Counts the versions that have yet to be committed, aborted or retired.
+pub fn State.unsettled_count(self) -> Int { @prepared_ids.size() + @superseded_ids.size() }
+
 pub fn State.status(self, id: VersionId) -> Status {
   place = (id.key, id.number)
   if @prepared_ids.has(place) { return :prepared }

@@ -26,7 +26,7 @@ pub const options: listener.Options = listener.Options {
   shutdown_timeout: 4s,
   http: true,  // The listener would take a prepare of "HTTP/2" for a browser, so we check instead.
   files_per_connection: 0,
-  memory_per_connection: 3 << 19,  // the largest reply, and the pins of the largest read
+  memory_per_connection: 3 << 18,  // the largest reply that's copied, and the largest read's keys
 }
 
 pub fn handle_connection(edit connection: listener.Connection) {

@@ -64,7 +64,7 @@ fn a_shard_that_a_read_filled_retires_once_it_ends(index: u8, remember: Int, is_
 // Most of these shards are restarted with less memory, so that they're fuller than prepares can
 // make them. What's remembered may then fill one too, so at the end it has to forget all of that.
 fn any_full_shard_retires_and_forgets(index: u8) {
-  memories: List<Setting> = ["32M", "36M", "40M"]
+  memories: List<Setting> = ["32M", "40M", "46M"]
   (memory, remember) = (one_of(memories), one_of([0, 1_000, 1_000_000_000]))
   (record_count, key_size) = (one_of([1, 7, 300]), one_of([36, 60, 100]))
   value = "v".repeat(one_of([1, 1, 200]))

@@ -1,20 +1,9 @@
 // Fills built shards with small prepares, which all have to be finished afterward.
 import random
 import tasks
-import ./shards { Client, Crowd, Shard, longest_key, one_of, scattered_key, start_shard }
+import ./shards { Client, Shard, longest_key, one_of, scattered_key, start_shard }
 
 const max_connections_at_32m = 21
-
-// Prepares `id_for(0)`, `id_for(1)` and so on until memory is full, and returns those that fitted.
-fn fill(edit crowd: Crowd, value: Str, id_for: fn(Int) -> Text) -> List<Text> {
-  var prepared = List<Text>()
-  loop {
-    ids = List.filled_by(1_750, i => id_for(prepared.size + i))
-    fitted = crowd.prepare(ids, value)
-    prepared.extend(fitted)
-    if fitted.size < ids.size { return prepared }
-  }
-}
 
 fn shuffled(take ids: List<Text>) -> List<Text> {
   var rng = random.new(u32(Random.below(1 << 32)))
@@ -25,7 +14,7 @@ fn shuffled(take ids: List<Text>) -> List<Text> {
 pub fn a_full_shard_commits_all_that_it_prepared(index: u8, memory: Setting, at_least: Int) {
   shard = start_shard(index, memory: memory)
   var crowd = shard.connect_crowd(35)
-  ids = shuffled(fill(edit crowd, "x", i => "{scattered_key(i / 4, 100)}@{i + 1}"))
+  ids = shuffled(crowd.fill("x", i => "{scattered_key(i / 4, 100)}@{i + 1}"))
   if ids.size < at_least { panic("only {ids.size} versions fitted") }
   for at, reply in crowd.ask(ids.map(id => "COMMIT {id}")) {
     (key, number) = ids[at].cut('@')
@@ -74,8 +63,7 @@ fn any_full_shard_finishes_all_that_it_prepared(index: u8, reads: Reads) {
     readers = open_large_reads(shard, reader_count, share_records)
   }
 
-  ids = fill(
-    edit crowd,
+  ids = crowd.fill(
     "v".repeat(value_size),
     i => "{scattered_key(i / versions_each, key_size)}@{i + 1}",
   )

@@ -124,3 +124,14 @@ pub fn Crowd.prepare(edit self, ids: [Text], value: Str) -> List<Text> {
 
   prepared
 }
+
+// Prepares `id_for(0)`, `id_for(1)` and so on until memory is full, and returns those that fitted.
+pub fn Crowd.fill(edit self, value: Str, id_for: fn(Int) -> Text) -> List<Text> {
+  var prepared = List<Text>()
+  loop {
+    ids = List.filled_by(1_750, i => id_for(prepared.size + i))
+    fitted = @prepare(ids, value)
+    prepared.extend(fitted)
+    if fitted.size < ids.size { return prepared }
+  }
+}

@@ -75,7 +75,10 @@ fn any_full_shard_finishes_all_that_it_prepared(index: u8, reads: Reads) {
     "{if Random.below(4) < commits_in_4 { "COMMIT" } else { "ABORT" }} {id}"
   })
 
-  crowd.must_get(requests, "OK")
+  finished_first = requests.size * one_of([0, 0, 1, 2]) / 2
+  crowd.must_get(requests[..finished_first], "OK")
+  crowd.must_abort_unseen_leads()
+  crowd.must_get(requests[finished_first..], "OK")
   if crowd.ask(["PENDING"]) != ["OK"] { panic("some versions are still pending") }
   for edit reader in readers { reader.must_get("CLOSE", "OK") }
   shard.stop()

@@ -75,6 +75,8 @@ fn any_full_shard_retires_and_forgets(index: u8) {
   var reader = open_read(filled, keys)
   superseded = fill_with_history(filled, keys, value)
   reader.must_get("STATUS {superseded[0]}", "OK committed")
+  var rescuers = filled.connect_crowd(4)
+  rescuers.must_abort_unseen_leads()
   filled.kill()
 
   retiring = start_shard(index, memory: "32M", options: ["--remember", "{remember}"])

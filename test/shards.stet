@@ -135,3 +135,8 @@ pub fn Crowd.fill(edit self, value: Str, id_for: fn(Int) -> Text) -> List<Text> 
     if fitted.size < ids.size { return prepared }
   }
 }
+
+// However a shard was filled, a rescuer can abort this many leads that never arrived.
+pub fn Crowd.must_abort_unseen_leads(edit self) {
+  @must_get(List.filled_by(1_000, n => "ABORT {scattered_key(-1 - n, 100)}@1"), "OK")
+}

@@ -48,8 +48,9 @@ None.
 - A second GET of a record in one read gives the newest committed version, which may have changed.
 - Records can't be deleted.
 - All versions are held in memory as well as on disk. Once about 70% of memory is in use or set
-  aside, a prepare or an abort of a version that was never seen gets `ERR full`, and just above that
-  so does a read's 21st record. Commits, other aborts, repeated prepares and smaller reads go on.
+  aside, a prepare of a version that was never seen gets `ERR full`, and just above that so does a
+  read's 21st record. Commits, repeated prepares and smaller reads go on, and so do aborts, within
+  README.md's limit.
 - Each version that's prepared or superseded has 160 bytes set aside, up to 12% of memory in all.
 - A shard takes a connection for each 1.5 MiB of memory, so 42 at 64M. Any more get `ERR busy`.
 - A shard whose memory is full stays full until a version is aborted or retired, or 2 MiB comes free

@@ -1,5 +1,4 @@
 // These tests run the real main on a simulated network, disk and clock.
-import runtime
 import tasks
 import server/scenarios {
   checkpoint, close, kill, move_clock, power_loss, read_file_bytes, run_command, stored_rows,
@@ -792,50 +791,6 @@ test "a value is stored once, whatever then happens to its version" (steps: List
     }
 
     expect times_saved("vaccine") == 3
-  })
-}
-
-// Five rescuers abort ids of one key at once. Returns how many got `OK`.
-fn abort_unseen(key: Str, count_each: Int) -> Int {
-  replies = tasks
-    .map_index(5, rescuer => {
-      requests = List.filled_by(count_each, i => "ABORT {key}@{i * 5 + rescuer + 1}\n").join("")
-      reply = write_bytes_until(
-        "{key}{rescuer}",
-        requests,
-        1m,
-        so_far => so_far.bytes().count(byte => byte == '\n') == count_each,
-      )
-      reply.bytes().utf8_lossy()
-    })
-    .join("")
-
-  expect replies.count("OK\n") + replies.count("ERR full\n") == 5 * count_each
-  replies.count("OK\n")
-}
-
-test "each time that a shard fills, it takes 1,000 aborts of versions that it has never seen" {
-  set_time_limit(120s)
-  with_server(() => {
-    expect send("writer", "PREPARE held@1 x\nPREPARE held@2 x") == "OK\nOK"
-    runtime.simulate_memory_shortage(true)
-
-    // None of these counts, and a restart doesn't start the count again.
-    expect send("writer", "PREPARE a@1 x\nABORT held@1\nABORT held@1") == "ERR full\nOK\nOK"
-    set_disk_fault(:full)
-    expect send("writer", "ABORT z@1") == "ERR full"
-    set_disk_fault(:ok)
-    expect abort_unseen("a", 100) == 500
-    power_loss()
-    start([])
-    expect abort_unseen("b", 110) == 500
-    expect send("later", "ABORT z@1\nSTATUS z@1") == "ERR full\nOK none"
-    expect send("later", "ABORT a@1\nABORT held@2") == "OK\nOK"
-
-    runtime.simulate_memory_shortage(false)
-    expect send("later", each("PREPARE held@3 x", "ABORT held@3")) == "OK"
-    runtime.simulate_memory_shortage(true)
-    expect abort_unseen("c", 201) == 1_000
   })
 }
 

@@ -50,6 +50,7 @@ pub type State {
   next_turn: Turn = 0,
   first_start: Moment? = none,  // of a build that keeps times
   aborted_ids: Stage = store.Table(),
+  aborts_while_full: Int = 0,  // of versions never seen, since there was last room for a new id
 
   // Earlier builds saved each version in its stage's table. These are emptied at startup.
   old_prepared: store.Table<(Key, Number), Version> = store.Table(),
@@ -522,6 +523,25 @@ fn State.abort_prepared(edit self, id: VersionId) {
   @prepared_ids.remove(place)
   @versions.remove(place)
   @aborted_ids.put(place, ())
+}
+
+// Full shards can only free each other if each will abort the leads that never reached it. Those
+// aborts take memory for good, so the count is saved, or each restart would allow as many again.
+const max_aborts_while_full = 1_000
+
+pub type NewId = prepared | aborted
+
+// Decides whether a version that was never seen may be prepared or aborted.
+pub fn State.admit(edit self, new_id: NewId, has_room: Bool) fails Refusal {
+  claim identical(self, State { ..old self, aborts_while_full: @aborts_while_full })
+
+  if has_room {
+    @aborts_while_full = 0
+  } else if new_id is :aborted and @aborts_while_full < max_aborts_while_full {
+    @aborts_while_full += 1
+  } else {
+    fail Refusal.full
+  }
 }
 
 pub fn State.prepared_after(self, last: VersionId?, limit: PageSize) -> List<VersionId> {

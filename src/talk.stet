@@ -123,7 +123,7 @@ fn save(request: Write) -> Text {
       has_room = room.has_room_for_new_id()
       database.change(rules.no_caller(), (state, _) => {
         is_new = state.status(VersionId { key, number: version.number }) is :unseen
-        if is_new and not has_room { fail Refusal.full }
+        if is_new { state.admit(:prepared, has_room) }
 
         // After the clock is set back, `tx.now` stands still, which would make this age too low.
         state.prepare(key, version, Clock.now())
@@ -151,8 +151,8 @@ fn save(request: Write) -> Text {
       has_room = room.has_room_for_new_id()
       database.change(rules.no_caller(), (state, tx) => {
         is_new = state.status(id) is :unseen
-        if is_new and not has_room { fail Refusal.full }
-        if not is_new { tx.allow_when_full() }  // It frees more than it takes.
+        if is_new { state.admit(:aborted, has_room) }
+        if not (is_new and has_room) { tx.allow_when_full() }  // A rescuer must be able to go on.
         state.abort(id)
       })
 

@@ -61,9 +61,48 @@ fn a_full_shard_takes_aborts_with_the_longest_keys() {
   shard.stop()
 }
 
+// Five rescuers send these at once.
+fn must_take_unseen_aborts(shard: Shard, key: Str, sent: Int, taken: Int) {
+  var rescuers = shard.connect_crowd(5)
+  replies = rescuers.ask(List.filled_by(sent, n => "ABORT {key}@{n + 1}"))
+  counts = (replies.count(reply => reply == "OK"), replies.count(reply => reply == "ERR full"))
+  if counts != (taken, sent - taken) { panic("the aborts of {key} got OK and ERR full {counts}") }
+}
+
+// The shard is restarted with a little less memory after each filling, so that it's sure to be
+// full.
+fn each_time_that_a_shard_fills_it_takes_just_1000_unseen_aborts() {
+  value = "v".repeat(30_000)
+  var shard = start_shard(3, memory: "72M")
+  var writer = shard.connect_crowd(1)
+  held = writer.fill(value, i => "held@{i + 1}")
+  shard.kill()
+
+  // These don't count.
+  shard = start_shard(3, memory: "68M")
+  writer = shard.connect_crowd(1)
+  writer.must_get(["PREPARE a@1 x"], "ERR full")
+  writer.must_get(["ABORT held@1", "ABORT held@1"], "OK")
+  must_take_unseen_aborts(shard, "a", sent: 500, taken: 500)
+  shard.kill()
+
+  shard = start_shard(3, memory: "68M")
+  writer = shard.connect_crowd(1)
+  must_take_unseen_aborts(shard, "b", sent: 550, taken: 500)
+  writer.must_get(["ABORT a@1"], "OK")
+  writer.must_get(held.first_items(400).map(id => "ABORT {id}"), "OK")
+  _ = writer.fill(value, i => "more@{i + 1}")
+  shard.kill()
+
+  shard = start_shard(3, memory: "64M")
+  must_take_unseen_aborts(shard, "c", sent: 1_050, taken: 1_000)
+  shard.stop()
+}
+
 fn main() {
   _ = tasks.all(
     () => two_full_shards_free_each_other(),
     () => a_full_shard_takes_aborts_with_the_longest_keys(),
+    () => each_time_that_a_shard_fills_it_takes_just_1000_unseen_aborts(),
   )
 }

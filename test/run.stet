@@ -571,7 +571,12 @@ fn a_full_shard_answers_large_requests() {
   shard.stop()
 }
 
-fn a_full_shard_only_aborts_what_it_has_seen() {
+fn use_up_spare_aborts(shard: Shard) {
+  var rescuers = shard.connect_crowd(8)
+  rescuers.must_abort_unseen_leads()
+}
+
+fn a_full_shard_with_no_spare_aborts_only_aborts_what_it_has_seen() {
   shard = start_shard(12, memory: "64M")
   var client = shard.connect()
   for id in ["a@1", "b@1"] { client.must_get("PREPARE {id} x", "OK") }
@@ -579,6 +584,7 @@ fn a_full_shard_only_aborts_what_it_has_seen() {
   var number = 1
   while client.ask("PREPARE small@{number} x") == "OK" { number += 1 }
 
+  use_up_spare_aborts(shard)
   client.must_get("ABORT z@1", "ERR full")
   client.must_get("STATUS z@1", "OK none")
   for _ in 0..2 { client.must_get("ABORT a@1", "OK") }
@@ -610,6 +616,7 @@ fn a_full_shard_stays_full_until_a_version_is_removed() {
   var number = 1
   while client.ask("PREPARE small@{number} x") == "OK" { number += 1 }
 
+  use_up_spare_aborts(shard)
   _ = tasks.sleep(2s)
   client.must_get("ABORT z@1", "ERR full")
   client.must_get("PREPARE small@{number} x", "ERR full")
@@ -660,7 +667,7 @@ fn main() {
   a_full_shard_takes_many_commits_at_once()
   a_small_full_shard_serves_long_values()
   a_full_shard_answers_large_requests()
-  a_full_shard_only_aborts_what_it_has_seen()
+  a_full_shard_with_no_spare_aborts_only_aborts_what_it_has_seen()
   a_full_shard_takes_commits_with_a_base()
   a_full_shard_stays_full_until_a_version_is_removed()
   a_shard_that_reads_filled_has_room_once_they_close()

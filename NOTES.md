@@ -1,7 +1,10 @@
 # Notes
 
 ## Open questions
-None.
+1. **Does rule 15 have to hold after a restart with less memory?** It's kept by refusing prepares in
+   time, so it holds for the memory that a shard was filled with. If it's restarted with so much less
+   that its data takes 80% of it, the store may refuse commits, and from about 90% connections are
+   lost. Nothing saved is lost, retiring goes on, and giving the memory back cures it.
 
 ## What must always hold
 1. A set that's approved as whole never pairs part of an update with an older version of another
@@ -51,7 +54,7 @@ None.
   aside, a prepare of a version that was never seen gets `ERR full`, and just above that so does a
   read's 21st record. Commits, repeated prepares and smaller reads go on, and so do aborts, within
   README.md's limit.
-- Each version that's prepared or superseded has 160 bytes set aside, up to 12% of memory in all.
+- Each version that's prepared or superseded has 160 bytes set aside, up to 14% of memory in all.
 - A shard takes a connection for each 1.5 MiB of memory, so 42 at 64M. Any more get `ERR busy`.
 - A shard whose memory is full stays full until a version is aborted or retired, or 2 MiB comes free
   in another way, as when reads close.

@@ -15,11 +15,12 @@ const reserve = 3 * notes.max_value_size
 const max_buffer_size = 2 * notes.max_value_size
 
 // A version's id moves from table to table until it's settled, and the gaps that it leaves are only
-// reused slowly. With the longest keys, that was measured at up to 100 bytes a version. It stays in
-// proportion to what the versions took to begin with, so a shard of small ones needn't keep more
-// than a part of its memory for it.
+// reused slowly. With the longest keys, that was measured at up to 110 bytes a version, and at up
+// to a third of what the versions took to begin with. So with this much of the limit set aside, a
+// shard stays below 77%, where the store begins to refuse even the changes that are allowed when
+// full.
 const growth_per_unsettled_version = 160
-const max_growth_percent = 12  // of the memory limit
+const max_growth_percent = 14
 
 // A read keeps two copies of each key in its connection's own memory, which the runtime leaves out
 // when it measures what's lasting.

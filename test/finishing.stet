@@ -87,7 +87,7 @@ fn any_full_shard_finishes_all_that_it_prepared(index: u8, reads: Reads) {
 fn main() {
   _ = tasks.all(
     // The gate has no time for 128M, which slow/largest.stet tries.
-    () => a_full_shard_commits_all_that_it_prepared(0, "64M", at_least: 75_000),
+    () => a_full_shard_commits_all_that_it_prepared(0, "64M", at_least: 72_000),
     () => tasks.map_index(Reads.all.size, i => {
       any_full_shard_finishes_all_that_it_prepared(u8(i + 1), Reads.all[i])
     }),

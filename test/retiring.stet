@@ -4,9 +4,9 @@ import ./shards { Client, Shard, one_of, scattered_key, start_shard }
 
 // Commits versions of these records in turn until memory is full. Returns the superseded ones.
 fn fill_with_history(shard: Shard, keys: [Text], value: Str) -> List<Text> {
-  var crowd = shard.connect_crowd(8), history = List<Text>()
+  var crowd = shard.connect_crowd(14), history = List<Text>()
   loop {
-    ids = List.filled_by(400, i => {
+    ids = List.filled_by(700, i => {
       number = history.size + i + 1
       "{keys[number % keys.size]}@{number}"
     })
@@ -31,13 +31,15 @@ fn open_read(shard: Shard, keys: [Text]) -> Client {
 // Within 30 seconds, `command` has to get `wanted` for each id.
 fn wait_for_each(shard: Shard, command: Str, ids: [Text], wanted: Str) {
   deadline = Clock.monotonic() + 30s
-  var crowd = shard.connect_crowd(1), left = ids.map(id => "{command} {id}")
-  while not left.is_empty() {
-    if Clock.monotonic() > deadline { panic("{left[0]} never gave {wanted}") }
-    _ = tasks.sleep(1s)
-    replies = crowd.ask(left)
-    left =
-      List.filled_by(left.size, at => at).filter(at => replies[at] != wanted).map(at => left[at])
+  var client = shard.connect(), crowd = shard.connect_crowd(1)
+  for batch in ids.chunks(1_000) {
+    requests = batch.map(id => "{command} {id}")
+    while crowd.ask(requests).find_last_where(reply => reply != wanted) is some(at) {
+      while client.ask(requests[at]) != wanted {
+        if Clock.monotonic() > deadline { panic("{requests[at]} never gave {wanted}") }
+        _ = tasks.sleep(200ms)
+      }
+    }
   }
 }
 

@@ -800,48 +800,52 @@ test "a value is stored once, whatever then happens to its version" (steps: List
 // and b@3 prepared.
 const old_journal: [u8] = embed "old_journal.bin"
 
+fn with_journal(journal: [u8], scenario: fn()) {
+  files: List<(Str, [u8])> = [("data/state.0", []), ("data/state.1", journal)]
+  settings: List<Str> = ["--listen", "127.0.0.1:8090"]
+  scenarios.run(main, autostart: false, settings: settings, files: files, scenario)
+}
+
 test "whatever fails while an earlier build's data is upgraded, each version keeps its stage" {
   set_time_limit(120s)
-  files: List<(Str, [u8])> = [("data/state.0", []), ("data/state.1", old_journal)]
-  scenarios.run(
-    main,
-    autostart: false,
-    settings: ["--listen", "127.0.0.1:8090"],
-    files: files,
-    () => {
-      simulate(() => {
-        start([])
-        wait(1s)
-      })
-
+  with_journal(old_journal, () => {
+    simulate(() => {
       start([])
       wait(1s)
-      expect send("rescuer", "PENDING") == "OK a@2 a@4 b@3"
-      expect versions_left("a") == [2, 3, 4]
-      expect get("reader", "a") == "OK a@3+b three"
-      expect send("reader", "GET b") == "OK b@0"
-      expect send("reader", "FETCH b@3") == "OK b@3+a three"
-      expect send("rescuer", "ABORT a@1") == "ERR forgotten"
-      expect send("writer", "COMMIT a@4") == "OK a@4"
-      power_loss()
+    })
+
+    start([])
+    wait(1s)
+    expect send("rescuer", "PENDING") == "OK a@2 a@4 b@3"
+    expect versions_left("a") == [2, 3, 4]
+    expect get("reader", "a") == "OK a@3+b three"
+    expect send("reader", "GET b") == "OK b@0"
+    expect send("reader", "FETCH b@3") == "OK b@3+a three"
+    expect send("rescuer", "ABORT a@1") == "ERR forgotten"
+    expect send("writer", "COMMIT a@4") == "OK a@4"
+    power_loss()
+    start([])
+    expect get("later", "a") == "OK a@4 four"
+  })
+}
+
+test "only the start that upgrades a folder says that it's upgrading" {
+  with_journal(old_journal, () => {
+    for is_first in [true, false] {
+      began = checkpoint()
       start([])
-      expect get("later", "a") == "OK a@4 four"
-    },
-  )
+      expect send("{is_first}", "STATUS a@3") == "OK committed"
+      expect began.was_logged("upgrading") == is_first
+    }
+  })
 }
 
 // The second layout's build wrote this one. It has k@4 retired, k@8 current, and k@6 and k@9
 // prepared. A read was keeping j@2, which j@4 had superseded.
 const second_journal: [u8] = embed "second_journal.bin"
 
-fn with_second_journal(scenario: fn()) {
-  files: List<(Str, [u8])> = [("data/state.0", []), ("data/state.1", second_journal)]
-  settings: List<Str> = ["--listen", "127.0.0.1:8090"]
-  scenarios.run(main, autostart: false, settings: settings, files: files, scenario)
-}
-
 test "in an older folder, a lower number that isn't held is forgotten, whatever fails" {
-  with_second_journal(() => {
+  with_journal(second_journal, () => {
     simulate(() => {
       start([])
       wait(1s)
@@ -866,7 +870,7 @@ test "in an older folder, a lower number that isn't held is forgotten, whatever 
 }
 
 test "in an older folder, prepared versions are aged from this program's first start" {
-  with_second_journal(() => {
+  with_journal(second_journal, () => {
     move_clock(1h)
     start([])
     expect send("first", "STATUS k@6") == "OK prepared 0"

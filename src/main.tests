@@ -1,8 +1,8 @@
 // These tests run the real main on a simulated network, disk and clock.
 import tasks
 import server/scenarios {
-  checkpoint, close, kill, move_clock, power_loss, read_file_bytes, run_command, stored_rows,
-  send_sigterm, set_disk_fault, start, wait, write_bytes, write_bytes_until,
+  becomes_true, checkpoint, close, kill, move_clock, power_loss, read_file_bytes, run_command,
+  stored_rows, send_sigterm, set_disk_fault, start, wait, write_bytes, write_bytes_until,
 }
 import ./notes { Key, Version }
 
@@ -837,6 +837,27 @@ test "only the start that upgrades a folder says that it's upgrading" {
       expect send("{is_first}", "STATUS a@3") == "OK committed"
       expect began.was_logged("upgrading") == is_first
     }
+  })
+}
+
+test "however slow the disk is, an upgrade is never silent for ten seconds" {
+  delay = each(1s, 4s, 9s)
+  with_journal(old_journal, () => {
+    set_disk_fault(:slow(delay))
+    began = checkpoint()
+    _ = tasks.all(
+      () => start([]),
+      () => {
+        expect becomes_true(2m, () => began.was_logged("upgrading"))
+        while not began.output().contains("listening") {
+          since = checkpoint()
+          expect becomes_true(
+            10s,
+            () => since.was_logged("upgrading") or since.output().contains("listening"),
+          )
+        }
+      },
+    )
   })
 }
 

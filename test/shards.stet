@@ -6,23 +6,36 @@ import net
 import tasks
 import server/listener
 
-pub type Shard { process: exec.Child, port: net.Port }
+// `printed` is its output up to the line that says that it's listening.
+pub type Shard { process: exec.Child, port: net.Port, pub printed: List<Printed> }
+pub data Printed { text: Text, at: MonotonicTime }
 
 // `index` names its folder. It picks a free port, since scripts run side by side.
-pub fn start_shard(index: u8, memory: Setting = "1G", options: List<Text> = []) -> Shard {
-  program = Env.get("PROGRAM") else panic("PROGRAM isn't set")
+pub fn start_shard(
+  index: u8,
+  memory: Setting = "1G",
+  options: List<Text> = [],
+  program_variable: Literal = "PROGRAM",
+  log: exec.Stdio = :inherit,
+) -> Shard {
+  program = Env.get(program_variable) else panic("{program_variable} isn't set")
   arguments: List<Text> = ["--listen", "127.0.0.1:0", "--data", "shard-{index}"] + options
   :started(process) = exec.start(exec.any_program(program, arguments), exec.Start {
     output: :pipe,
-    error: :inherit,
+    error: log,
     settings: [exec.EnvVar { name: "STET_MEMORY", value: memory }],
   }) else panic("the server didn't start")
 
   output = Exec.stream(process, :output) else panic("the server's output isn't a pipe")
   var lines = listener.wrap_outgoing(output, 2m)
-  ready = lines.read_line(100)
-  port = ready.cut_last(':').1?.to_int() else panic("the server didn't give its port")
-  Shard { process, port: net.Port(port) }
+  var printed = List<Printed>()
+  while not (printed.last()?.text.starts_with("listening") else false) {
+    printed.push(Printed { text: lines.read_line(10_000).utf8_lossy(), at: Clock.monotonic() })
+  }
+
+  port =
+    printed.last()?.text.cut_last(':').1?.to_int() else panic("the server didn't give its port")
+  Shard { process, port: net.Port(port), printed }
 }
 
 pub fn Shard.stop(self) {

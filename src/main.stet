@@ -15,6 +15,7 @@ import ./retiring { Remember }
 import ./room { Room, SharedRoom }
 import ./state { State, database }
 import ./talk
+import ./upgrading
 
 // Every first read is one that makes its pin, and nothing else can move a pin.
 claim never uses State.first_read except [OpenRead.get]
@@ -65,7 +66,7 @@ fn main() {
       SharedPins = Pins.new(),
       SharedRoom = Room.new() {
     database.upkeep().run(() => {
-      state.move_old_versions(state.save_first_start())
+      upgrading.run()
       serve(options.listen, options.remember)
     })
   }

@@ -3,8 +3,6 @@
 // A version starts out prepared. A commit makes it current, unless its record is already newer.
 // Once a newer one is current, it's superseded, and only then can it be retired. It still counts
 // as committed after that, until it's forgotten. An abort is final.
-import tasks
-import server/rules
 import server/saved_state
 import server/store
 import ./notes { Based, Key, Number, Version, VersionId }
@@ -48,7 +46,7 @@ pub type State {
   superseded_ids: Stage = store.Table(),
   retired_ids: store.Table<(Key, Number), Turn, store.InMemory, ByTurn> = store.Table(),
   next_turn: Turn = 0,
-  first_start: Moment? = none,  // of a build that keeps times
+  pub first_start: Moment? = none,  // of a build that keeps times
   aborted_ids: Stage = store.Table(),
   aborts_while_full: Int = 0,  // of versions never seen, since there was last room for a new id
 
@@ -734,41 +732,62 @@ fn ids_after<Row: Copy + Owned>(
 
 // ## Data that earlier builds saved
 
-const moves_at_once = 16  // so that they share their waits for the disk
+pub fn State.old_version_count(self) -> Int { @old_prepared.size() + @old_current.size() }
 
-// Versions that an earlier build prepared are aged from this moment, which is only saved once.
-pub fn save_first_start() -> Moment {
-  if database.state().first_start is some(first_start) { return first_start }
-  now = Clock.now()
-  database.change(rules.no_caller(), (state, tx) => {
-    tx.allow_when_full()
-    state.first_start = now
-  })
+// Moves up to `count` of them, but stops once it has moved `max_bytes` of values and notes.
+pub fn State.move_old_versions(edit self, count: Size, max_bytes: Int, first_start: Moment)
+    fails Refusal {
+  claim if succeeds { @has_only_gained(old self) }
 
-  now
-}
+  var bytes = 0
+  for _ in 0..count {
+    invariant @has_only_gained(old self)
 
-// Each version moves in a change of its own, so after a crash the next start moves the rest.
-pub fn move_old_versions(first_start: Moment) {
-  while database.state().old_prepared.size() + database.state().old_current.size() > 0 {
-    _ = tasks.map_index(moves_at_once, _ => {
-      database.change(rules.no_caller(), (state, tx) => {
-        tx.allow_when_full()
-        state.move_old_version(first_start) catch _ {
-          panic("an old version isn't in the new tables yet")
-        }
-      })
-    })
+    version = @move_old_version(first_start) else return
+    bytes += version.value.size + version.others.sum(key => key.size)
+    if bytes >= max_bytes { return }
   }
 }
 
-fn State.move_old_version(edit self, first_start: Moment) fails Refusal {
+fn State.move_old_version(edit self, first_start: Moment) -> Version? fails Refusal {
+  claim if succeeds { @has_only_gained(old self) }
+
   if @old_prepared.all().limit(1).to_list().first() is some((place, version)) {
     @old_prepared.remove(place)
     @prepare(place.0, version, first_start)
-  } else if @old_current.all().limit(1).to_list().first() is some((key, version)) {
-    @old_current.remove(key)
-    @prepare(key, version, first_start)
-    @forget_below(key, @commit(VersionId { key, number: version.number }))
+    return version
   }
+
+  (key, version) = try @old_current.all().limit(1).to_list().first()
+  @old_current.remove(key)
+  @prepare(key, version, first_start)
+  @forget_below(key, @commit(VersionId { key, number: version.number }))
+  version
+}
+
+// What any run of moves keeps to, which is enough for the store's rules.
+spec fn State.has_only_gained(self, before: State) -> Bool {
+  identical(@aborted_ids, before.aborted_ids)
+    and (every place: (Key, Number) {
+      identical(@versions.row(place), before.versions.row(place))
+        or (before.versions.row(place) is none and @versions.row(place)?.number == place.1)
+    })
+    and (every place: (Key, Number) {
+      if before.superseded_ids.row(place) is none {
+        @superseded_ids.row(place) is none or place.1 < @current_number(place.0)
+      } else {
+        @superseded_ids.row(place) is not none
+      }
+    })
+    and (every key: Key {
+      if before.records.row(key) is some(was) {
+        @records.row(key) is some(now)
+          and now.current >= was.current
+          and now.forgotten_below >= was.forgotten_below
+          and (now.current == was.current or @superseded_ids.row((key, was.current)) is not none)
+      } else {
+        @records.row(key)?.current != 0
+      }
+    })
+    and (not before.is_valid() or (@is_valid() and @keeps_word_of(before)))
 }

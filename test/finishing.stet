@@ -45,6 +45,20 @@ fn open_large_reads(shard: Shard, count: Int, share_records: Bool) -> List<Clien
   readers
 }
 
+// The keys of this many reads would fill the shard, if any went on being counted.
+fn reads_that_end_give_their_room_back(index: u8) {
+  shard = start_shard(index, memory: "32M")
+  gets = List.filled_by(1_000, n => "GET {longest_key(n)}")
+  for round in 0..140 {
+    var reader = shard.connect_crowd(1)
+    reader.must_get(["OPEN"] + gets, "OK")
+    if round % 2 == 0 { reader.must_get(["CLOSE"], "OK") }
+  }
+
+  if shard.ask_once("PREPARE z@1 x") != "OK" { panic("reads that have ended keep it full") }
+  shard.stop()
+}
+
 type Reads = none_open | before_filling | after_filling
 
 // Whatever else is using its memory, every request has to get its answer.
@@ -92,4 +106,5 @@ fn main() {
       any_full_shard_finishes_all_that_it_prepared(u8(i + 1), Reads.all[i])
     }),
   )
+  reads_that_end_give_their_room_back(4)
 }

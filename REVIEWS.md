@@ -1,4 +1,5 @@
 # Reviews
+Each review describes the commit that it names. README.md and NOTES.md say what holds today.
 
 ## 2027-01-07, at 1632697
 

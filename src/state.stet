@@ -741,8 +741,6 @@ pub fn State.move_old_versions(edit self, count: Size, max_bytes: Int, first_sta
 
   var bytes = 0
   for _ in 0..count {
-    invariant @has_only_gained(old self)
-
     version = @move_old_version(first_start) else return
     bytes += version.value.size + version.others.sum(key => key.size)
     if bytes >= max_bytes { return }

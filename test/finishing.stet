@@ -48,10 +48,10 @@ fn open_large_reads(shard: Shard, count: Int, share_records: Bool) -> List<Clien
 // The keys of this many reads would fill the shard, if any went on being counted.
 fn reads_that_end_give_their_room_back(index: u8) {
   shard = start_shard(index, memory: "32M")
-  gets = List.filled_by(1_000, n => "GET {longest_key(n)}")
+  requests: List<Text> = ["OPEN"] + List.filled_by(1_000, n => "GET {longest_key(n)}")
   for round in 0..140 {
     var reader = shard.connect_crowd(1)
-    reader.must_get(["OPEN"] + gets, "OK")
+    reader.must_get(requests, "OK")
     if round % 2 == 0 { reader.must_get(["CLOSE"], "OK") }
   }
 

@@ -1,18 +1,14 @@
 # Notes
 
-## Open questions
-1. **Does rule 15 have to hold after a restart with less memory?** It's kept by refusing prepares in
-   time, so it holds for the memory that a shard was filled with. If it's restarted with so much less
-   that its data takes 80% of it, the store may refuse commits, and from about 90% connections are
-   lost. Nothing saved is lost, retiring goes on, and giving the memory back cures it.
-
 ## What must always hold
 1. A set that's approved as whole never pairs part of an update with an older version of another
    part.
 2. If my set is torn, I'm told exactly which versions to fetch, and one round of fetches mends it.
-3. A first read never shows me a version that's only prepared, but I can fetch it by number.
+3. A first read never shows me a version that's only prepared, though I can fetch that by number. Nor
+   does it show one that was aborted, as by `ERR changed`, even after a crash.
 4. A record never moves backward, however late or often a commit arrives.
-5. A version that my open read may need is never retired, and an old one that no read needs is.
+5. However full a shard's memory is, it never retires a version that my open read may need, and it
+   retires every old one that no read needs.
 6. A prepare or a commit that was confirmed survives a crash.
 7. As a reader I never wait for a writer, and as a writer I never wait for a reader.
 8. Once a shard has told anyone that a version is committed or aborted, it never says or does the
@@ -22,17 +18,12 @@
 10. A record whose commits keep succeeding, with no read open, doesn't use ever more memory.
 11. Of two prepared versions of a record that are committed with the same base, at most one gets `OK`,
     however they race.
-12. A version that got `ERR changed` is never shown by a first read, even after a crash.
-13. A commit with a base never commits or aborts a version that isn't its update's lead.
-14. A shard retires the versions that no read needs, however full its memory is.
-15. However full its memory is, a shard can commit or abort every version that it has prepared, and
-    goes on answering small requests.
+12. A commit with a base never commits or aborts a version that isn't its update's lead.
+13. However full it is, a shard that has the memory that it was filled with can commit or abort every
+    version that it has prepared, and goes on answering small requests.
 
 ## Other rules
-- Anyone may finish an update. Its lead, the record whose key is first in byte order, decides
-  whether it's committed or aborted, and the other records follow.
-- There's no sign-in and no encryption. Anyone who can reach the port can read and write every record.
-- Writers number their updates and are trusted, and so are the notes that a reader brings.
+- A shard trusts the numbers that writers choose, and the notes that a reader brings.
 - A repeated prepare must give its names in the same order, or it gets `ERR conflict`.
 - PREPARE and COMMIT of an aborted version get `ERR aborted`, even if its record is newer.
 - A prepare of a retired version that's still remembered gets `OK` and stores nothing, whatever its
@@ -45,7 +36,6 @@
   arrived.
 - A base that's malformed, or isn't below its version's number, gets `ERR bad` whatever that version's
   status is.
-- Neither a repeated prepare nor a restart resets an age.
 - A prepared version is kept even after its record has moved past it.
 - FETCH, CHECK, PENDING, STALE and STATUS don't need an open read.
 - A second GET of a record in one read gives the newest committed version, which may have changed.
@@ -58,8 +48,7 @@
 - A shard takes a connection for each 1.5 MiB of memory, so 42 at 64M. Any more get `ERR busy`.
 - A shard whose memory is full stays full until a version is aborted or retired, or 2 MiB comes free
   in another way, as when reads close.
-- Large requests don't queue for memory. A CHECK or a PREPARE that doesn't fit loses its connection.
-- An open read keeps its versions even if the shard fills.
+- A CHECK or a PREPARE that doesn't fit in memory loses its connection.
 - On a full disk, commits and aborts may get `ERR full` too, even in place of `ERR changed`. The
   version can still be fetched.
 - A connection whose first line could be a browser's gets `ERR unknown`. So to prepare the value

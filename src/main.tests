@@ -5,30 +5,11 @@ import server/scenarios {
   stored_rows, send_sigterm, set_disk_fault, start, wait, write_bytes, write_bytes_until,
 }
 import ./notes { Key, Version }
+import ./simulated/helpers {
+  get, restart_remembering, send, statuses, versions_left, with_server, write,
+}
 
 with scenarios
-
-fn with_server(scenario: fn()) {
-  scenarios.run(main, settings: ["--listen", "127.0.0.1:8090"], scenario)
-}
-
-// Sends a request on the named connection, which stays open. Returns the reply, which is empty if
-// there wasn't one.
-fn send(connection: Str, request: Str) -> Text {
-  write_bytes(connection, "{request}\n", 10s).bytes().utf8_lossy().trim_suffix("\n")
-}
-
-// Prepares a version and commits it.
-fn write(id: Str, value: Str) {
-  expect send("writer", "PREPARE {id} {value}") == "OK"
-  expect send("writer", "COMMIT {id}") == "OK {id}"
-}
-
-// Opens a read and gets one record. The read stays open.
-fn get(connection: Str, key: Str) -> Text {
-  expect send(connection, "OPEN") == "OK"
-  send(connection, "GET {key}")
-}
 
 // ## Preparing
 
@@ -514,13 +495,6 @@ test "a reader that catches an update halfway mends it with a prepared version" 
 
 // ## Retiring
 
-// Waits for a sweep, and returns which of the versions 1 to 9 of a record are left.
-fn versions_left(key: Str) -> List<Int> {
-  wait(2s)
-  replies = send("inspector", List.filled_by(9, i => "FETCH {key}@{i + 1}").join("\n")).lines()
-  List.filled_by(9, i => i + 1).filter(number => replies[number - 1] != "ERR missing")
-}
-
 test "with no read open, only the current and the prepared versions are kept" {
   with_server(() => {
     for number in [1, 3, 4] { write("a@{number}", "x") }
@@ -620,12 +594,6 @@ test "whatever fails while versions are retired, only the old ones go, and they 
 
 // ## Status and ages
 
-// Returns a word for each of a record's versions from 1 to `last`.
-fn statuses(connection: Str, key: Str, last: Int) -> Text {
-  replies = send(connection, List.filled_by(last, i => "STATUS {key}@{i + 1}").join("\n"))
-  replies.lines().map(reply => reply.trim_prefix("OK ").cut(' ').0).join(" ")
-}
-
 test "an age is whole seconds by the shard's clock, and never below 0" {
   with_server(() => {
     expect send("writer", "PREPARE a@1 x") == "OK"
@@ -676,10 +644,6 @@ test "STATUS and STALE don't wait for a write that's being saved, or tell of it"
 }
 
 // ## Forgetting
-
-fn restart_remembering(count: Int) {
-  start(["--listen", "127.0.0.1:8090", "--remember", "{count}"])
-}
 
 test "forgetting a version forgets the lower numbers that are neither held nor remembered" {
   with_server(() => {

@@ -1,8 +1,9 @@
 // Sends random requests to the real main, and compares every reply with a model that keeps each
 // id's fate in a plain Map, in the words of README.md.
 import random
-import server/scenarios { power_loss, start, wait, write_bytes }
-import ./main
+import server/scenarios { power_loss, wait }
+import ../main
+import ./helpers { restart_remembering, send, statuses }
 
 with scenarios
 
@@ -30,9 +31,8 @@ fn every_id() -> List<Id> {
 fn is_lead(id: Id) -> Bool { id.0 == "a" or id.1 % 2 == 0 }
 fn note(id: Id) -> Text { "{id.0}@{id.1}{if is_lead(id) { "+c" } else { "+a" }}" }
 
-fn Model.send(self, request: Str) -> Text {
-  write_bytes("run{@start_count}", "{request}\n", 10s).bytes().utf8_lossy().trim_suffix("\n")
-}
+// A restart ends a connection, so each run has its own.
+fn Model.client(self) -> Text { "run{@start_count}" }
 
 fn Model.prepare(edit self, id: Id) -> Text {
   match @fates.get_or_insert(id, :prepared) {
@@ -97,7 +97,7 @@ fn Model.restart(edit self) {
   @remember = @rng.below(4)
   @start_count += 1
   @pinned_from.clear()
-  start(["--listen", "127.0.0.1:8090", "--remember", "{@remember}"])
+  restart_remembering(@remember)
 }
 
 fn Model.take_random_step(edit self) {
@@ -106,20 +106,23 @@ fn Model.take_random_step(edit self) {
   match @rng.below(22) {
     0 => @restart()
     1 => {
-      expect @send("OPEN\nGET {key}").starts_with("OK\nOK ")
+      expect send(@client(), "OPEN\nGET {key}").starts_with("OK\nOK ")
       @pinned_from = Map.of_pairs([(key, @current.get(key) else 0)])
     }
-    2 | 3 => expect @send("ABORT {key}@{number}") == @abort(id)
-    4..=6 => expect @send("PREPARE {note(id)} x") == @prepare(id)
-    7..=9 => expect @send("COMMIT {key}@{number}") == @commit(id)
+    2 | 3 => expect send(@client(), "ABORT {key}@{number}") == @abort(id)
+    4..=6 => expect send(@client(), "PREPARE {note(id)} x") == @prepare(id)
+    7..=9 => expect send(@client(), "COMMIT {key}@{number}") == @commit(id)
     10..=15 => {
-      if @rng.below(3) > 0 { expect @send("PREPARE {note(id)} x") == @prepare(id) }
+      if @rng.below(3) > 0 {
+        expect send(@client(), "PREPARE {note(id)} x") == @prepare(id)
+      }
+
       base = if @rng.below(2) == 0 { @current.get(key) else 0 } else { @rng.below(number) }
-      expect @send("COMMIT {key}@{number} {base}") == @commit_based(id, base)
+      expect send(@client(), "COMMIT {key}@{number} {base}") == @commit_based(id, base)
     }
     else => {
-      expect @send("PREPARE {note(id)} x") == @prepare(id)
-      expect @send("COMMIT {key}@{number}") == @commit(id)
+      expect send(@client(), "PREPARE {note(id)} x") == @prepare(id)
+      expect send(@client(), "COMMIT {key}@{number}") == @commit(id)
     }
   }
 
@@ -128,18 +131,19 @@ fn Model.take_random_step(edit self) {
 }
 
 fn Model.expect_statuses(self) {
-  replies = @send(every_id().map(((key, number)) => "STATUS {key}@{number}").join("\n"))
-  words = every_id().map(id => match @fates.get(id) {
-    none => "none"
-    some(:held | :remembered) => "committed"
-    some(fate) => "{fate.name}"
-  })
+  for key in keys {
+    words = List.filled_by(last_number, i => match @fates.get((key, i + 1)) {
+      none => "none"
+      some(:held | :remembered) => "committed"
+      some(fate) => "{fate.name}"
+    })
 
-  expect replies.lines().map(reply => reply.trim_prefix("OK ").cut(' ').0).join(" ")
-    == words.join(" ")
+    expect statuses(@client(), key, last_number) == words.join(" ")
+  }
 
   pending = every_id().filter(id => @fates.get(id) == :prepared)
-  expect @send("STALE 0") == "OK{pending.map(((key, number)) => " {key}@{number}").join("")}"
+  expect send(@client(), "STALE 0")
+    == "OK{pending.map(((key, number)) => " {key}@{number}").join("")}"
 }
 
 test "whatever is sent, each version has the status that a model gives it" (seed: u32) {

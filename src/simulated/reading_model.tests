@@ -2,16 +2,12 @@
 // with a model that knows the whole history. Each record is read on a connection of its own, just
 // as if it were on a shard of its own.
 import sim
-import server/scenarios { wait, write_bytes }
-import ./main
+import server/scenarios { wait }
+import ./helpers { send, with_server }
 
 with scenarios
 
 const records: List<Text> = ["header", "boxes", "dest"]
-
-fn send(connection: Str, request: Str) -> Text {
-  write_bytes(connection, "{request}\n", 10s).bytes().utf8_lossy().trim_suffix("\n")
-}
 
 // Its writer prepares each part in turn, and then commits each in turn, over and over.
 data Update { number: Int, parts: List<Text>, steps_done: Int = 0 }
@@ -138,7 +134,7 @@ fn Model.take_random_step(edit self) {
 
 test "in any interleaving, one round mends a read, and only unneeded versions are retired" {
   set_time_limit(120s)
-  scenarios.run(main.main, settings: ["--listen", "127.0.0.1:8090"], () => {
+  with_server(() => {
     simulate(only: [], () => {
       var model = Model {}
       for _ in 0..150 { model.take_random_step() }

@@ -1,449 +1,15 @@
 // These tests run the real main on a simulated network, disk and clock.
 import tasks
 import server/scenarios {
-  becomes_true, checkpoint, close, kill, move_clock, power_loss, read_file_bytes, run_command,
-  stored_rows, send_sigterm, set_disk_fault, start, wait, write_bytes, write_bytes_until,
+  becomes_true, checkpoint, close, move_clock, power_loss, read_file_bytes, run_command,
+  send_sigterm, set_disk_fault, start, stored_rows, wait, write_bytes,
 }
 import ./notes { Key, Version }
 import ./simulated/helpers {
-  get, restart_remembering, send, statuses, versions_left, with_server, write,
+  get, prepare_all, restart_remembering, send, statuses, versions_left, with_server, write,
 }
 
 with scenarios
-
-// ## Preparing
-
-test "a prepared version can be fetched by number, even after a power failure" {
-  with_server(() => {
-    expect send("writer", "PREPARE header@5+boxes+dest 40 doses, 2–8 °C") == "OK"
-    expect send("reader", "FETCH header@4") == "ERR missing"
-    power_loss()
-    start([])
-    expect send("later", "FETCH header@5") == "OK header@5+boxes+dest 40 doses, 2–8 °C"
-  })
-}
-
-test "a prepare can be repeated, but not with another value or note" {
-  with_server(() => {
-    for _ in 0..2 { expect send("writer", "PREPARE a@5+b one") == "OK" }
-    expect send("writer", "PREPARE a@5+b two") == "ERR conflict"
-    expect send("writer", "PREPARE a@5+c one") == "ERR conflict"
-    expect send("reader", "FETCH a@5") == "OK a@5+b one"
-  })
-}
-
-test "when two writers use one number at once, only one of them gets it" {
-  with_server(() => {
-    replies = simulate(only: [], () => tasks.map_index(2, i => send("w{i}", "PREPARE a@5 v{i}")))
-    expect replies.sorted() == ["ERR conflict", "OK"]
-    winner = replies.find("OK") else panic("one prepare was confirmed")
-    expect send("reader", "FETCH a@5") == "OK a@5 v{winner}"
-  })
-}
-
-test "a prepare that can't be saved is refused, and works once there's room" {
-  with_server(() => {
-    set_disk_fault(:full)
-    expect send("writer", "PREPARE a@5 one") == "ERR full"
-    expect send("reader", "FETCH a@5") == "ERR missing"
-    set_disk_fault(:ok)
-    expect send("writer", "PREPARE a@5 one") == "OK"
-  })
-}
-
-// ## Committing
-
-test "a version stays out of first reads until it's committed" {
-  with_server(() => {
-    expect send("writer", "PREPARE a@5+b one") == "OK"
-    expect get("reader", "a") == "OK a@0"
-    expect send("writer", "COMMIT a@6") == "ERR missing"
-    expect send("writer", "COMMIT a@5") == "OK a@5"
-    expect send("writer", "PREPARE a@6 two") == "OK"
-    expect get("reader", "a") == "OK a@5+b one"
-    expect send("reader", "FETCH a@5") == "OK a@5+b one"
-    expect send("writer", "PREPARE a@5+b one") == "OK"
-    expect send("writer", "PREPARE a@5+b other") == "ERR conflict"
-  })
-}
-
-test "a repeated or late commit never moves a record backward" {
-  with_server(() => {
-    write("a@5", "one")
-    expect send("slow", "PREPARE a@6 two") == "OK"
-    write("a@7", "three")
-    for number in [5, 6, 6, 7] { expect send("slow", "COMMIT a@{number}") == "OK a@7" }
-    expect send("rescuer", "PENDING") == "OK"
-    expect get("reader", "a") == "OK a@7 three"
-  })
-}
-
-test "when writers commit at once, the highest number wins" {
-  with_server(() => {
-    for number in 1..=3 {
-      expect send("writer", "PREPARE a@{number} v{number}") == "OK"
-    }
-
-    replies = simulate(only: [], () => tasks.map([2, 3, 1], n => send("w{n}", "COMMIT a@{n}")))
-    expect replies.all(reply => reply.starts_with("OK a@"))
-    expect get("reader", "a") == "OK a@3 v3"
-  })
-}
-
-test "a reader doesn't wait for a commit that's being saved" {
-  with_server(() => {
-    write("a@1", "one")
-    expect send("writer", "PREPARE a@2 two") == "OK"
-    set_disk_fault(:slow(3s))
-    (reply, _) = tasks.all(
-      () => send("writer", "COMMIT a@2"),
-      () => {
-        wait(100ms)
-        began = checkpoint()
-        expect get("reader", "a") == "OK a@1 one"
-        expect send("reader", "FETCH a@2") == "OK a@2 two"
-        elapsed_ms = checkpoint().at - began.at
-        expect elapsed_ms < 1000
-      },
-    )
-    expect reply == "OK a@2"
-  })
-}
-
-test "a read's reply isn't held up by a write that follows it on the same connection" {
-  with_server(() => {
-    write("a@1", "one")
-    set_disk_fault(:slow(3s))
-    expect write_bytes("both", "OPEN\nGET a\nPREPARE b@1 x\n", 1s).bytes() == "OK\nOK a@1 one\n"
-  })
-}
-
-test "a repeated commit isn't confirmed until the first one is on disk" {
-  with_server(() => {
-    expect send("writer", "PREPARE a@1 one") == "OK"
-    set_disk_fault(:slow(2s))
-    expect write_bytes("writer", "COMMIT a@1\n", 100ms).bytes().is_empty()
-    expect send("retry", "COMMIT a@1") == "OK a@1"
-    power_loss()
-    set_disk_fault(:ok)
-    start([])
-    expect get("reader", "a") == "OK a@1 one"
-  })
-}
-
-// This runs many times, with a crash, a power loss, a full disk or a failed sync at each step.
-test "whatever fails, confirmed writes are kept, and the writer can finish by repeating them" {
-  with_server(() => {
-    write("a@1", "one")
-    (prepared, committed) =
-      simulate(() => (send("first", "PREPARE a@2 two"), send("second", "COMMIT a@2")))
-
-    if prepared == "OK" { expect send("reader", "FETCH a@2") == "OK a@2 two" }
-    seen = get("reader", "a")
-    expect seen == "OK a@2 two" or (seen == "OK a@1 one" and committed != "OK a@2")
-
-    expect send("retry", "PREPARE a@2 two") == "OK"
-    expect send("retry", "COMMIT a@2") == "OK a@2"
-    power_loss()
-    start([])
-    expect get("later", "a") == "OK a@2 two"
-  })
-}
-
-// ## Committing with a base
-
-test "a version is committed if its record is at the base, and is otherwise aborted" {
-  with_server(() => {
-    // There's no rival.
-    expect send("writer", "PREPARE stock@10 100\nCOMMIT stock@10 0") == "OK\nOK stock@10"
-    expect send("writer", "PREPARE stock@11 90\nCOMMIT stock@11 10") == "OK\nOK stock@11"
-    expect get("reader", "stock") == "OK stock@11 90"
-
-    // Two writers have read 11.
-    expect send("writer", "PREPARE stock@12 80\nPREPARE stock@13 85") == "OK\nOK"
-    expect send("writer", "COMMIT stock@12 11") == "OK stock@12"
-    expect send("writer", "COMMIT stock@13 11") == "ERR changed"
-    kill()
-    start([])
-    expect get("later", "stock") == "OK stock@12 80"
-    expect send("later", "STATUS stock@13\nPENDING") == "OK aborted\nOK"
-    expect send("later", "COMMIT stock@13 12\nCOMMIT stock@13") == "ERR aborted\nERR aborted"
-    expect send("later", "PREPARE stock@14 75\nCOMMIT stock@14 12") == "OK\nOK stock@14"
-
-    // A bad base changes nothing.
-    expect send("later", "PREPARE stock@20 x") == "OK"
-    for base in ["20", "21", "-1", "stock@14", "14 14"] {
-      expect send("later", "COMMIT stock@20 {base}") == "ERR bad"
-    }
-
-    expect send("later", "PENDING") == "OK stock@20"
-
-    // A base may be too high or too low.
-    expect send("later", "COMMIT stock@20 17") == "ERR changed"
-    expect send("later", "COMMIT stock@21 14\nSTATUS stock@21") == "ERR missing\nOK none"
-    expect send("later", "PREPARE stock@22 x\nCOMMIT stock@22 0") == "OK\nERR changed"
-
-    expect send("later", "PREPARE stock@23 y\nCOMMIT stock@23") == "OK\nOK stock@23"
-  })
-}
-
-test "a commit with a base can be repeated until its version is forgotten" {
-  with_server(() => {
-    expect send("writer", "PREPARE a@2 x\nCOMMIT a@2 0\nCOMMIT a@2 0") == "OK\nOK a@2\nOK a@2"
-    expect get("reader", "a") == "OK a@2 x"
-    write("a@3", "x")
-    expect send("writer", "COMMIT a@2 0") == "OK a@3"
-    expect versions_left("a") == [2, 3]
-    close("reader")
-    expect versions_left("a") == [3]
-    expect send("writer", "COMMIT a@2 0\nSTATUS a@2") == "OK a@3\nOK committed"
-
-    // The shard can no longer tell a@2 from a@1, which never arrived.
-    restart_remembering(0)
-    wait(2s)
-    expect send("later", "COMMIT a@1 0\nCOMMIT a@2 0") == "ERR forgotten\nERR forgotten"
-    expect statuses("later", "a", 3) == "forgotten forgotten committed"
-  })
-}
-
-test "when writers commit at once with one base, just one of them wins" {
-  with_server(() => {
-    write("a@1", "x")
-    numbers = [3, 4, 2]
-    for n in numbers { expect send("writer", "PREPARE a@{n} v{n}") == "OK" }
-    replies = simulate(only: [], () => tasks.map(numbers, n => send("w{n}", "COMMIT a@{n} 1")))
-    winner = numbers[replies.find_where(it => it != "ERR changed") else panic("nobody won")]
-    expect replies.sorted() == ["ERR changed", "ERR changed", "OK a@{winner}"]
-    expect get("reader", "a") == "OK a@{winner} v{winner}"
-    expect send("reader", "PENDING") == "OK"
-  })
-}
-
-test "whatever fails while commits race with one base, one wins, and each reply stays true" {
-  with_server(() => {
-    for n in [1, 2] { expect send("writer", "PREPARE a@{n} x") == "OK" }
-    replies = simulate(() => tasks.map([1, 2], n => send("w{n}", "COMMIT a@{n} 0")))
-    power_loss()
-    start([])
-    for at, reply in replies {
-      status = send("later", "STATUS a@{at + 1}")
-      if reply.starts_with("OK") { expect status == "OK committed" }
-      if reply == "ERR changed" { expect status == "OK aborted" }
-    }
-
-    // Both writers send theirs again.
-    winners = [2, 1].filter(n => send("later", "COMMIT a@{n} 0").starts_with("OK"))
-    expect winners.size == 1
-    expect get("reader", "a") == "OK a@{winners[0]} x"
-    expect send("later", "COMMIT a@{3 - winners[0]}") == "ERR aborted"
-  })
-}
-
-test "a writer isn't told that its record has changed until the abort is on disk" {
-  with_server(() => {
-    write("a@1", "one")
-    expect send("writer", "PREPARE a@2 two") == "OK"
-    set_disk_fault(:slow(2s))
-    expect write_bytes("writer", "COMMIT a@2 0\n", 1s).bytes().is_empty()
-    expect write_bytes("writer", "", 10s).bytes() == "ERR changed\n"
-    power_loss()
-    set_disk_fault(:ok)
-    start([])
-    expect send("later", "COMMIT a@2") == "ERR aborted"
-    expect get("reader", "a") == "OK a@1 one"
-  })
-}
-
-test "on a full disk, a commit with a wrong base leaves its version prepared" {
-  with_server(() => {
-    expect send("writer", "PREPARE a@2 x") == "OK"
-    set_disk_fault(:full)
-    expect send("writer", "COMMIT a@2 1\nFETCH a@2") == "ERR full\nOK a@2 x"
-    set_disk_fault(:ok)
-    expect send("writer", "COMMIT a@2 1") == "ERR changed"
-  })
-}
-
-test "a base is refused on a part that has to follow its lead, even once that's committed" {
-  with_server(() => {
-    write("header@4", "old")
-    expect send("writer", "PREPARE boxes@5+header x\nPREPARE header@5+boxes new") == "OK\nOK"
-    expect send("writer", "COMMIT boxes@5 0") == "OK boxes@5"
-    expect send("writer", "COMMIT header@5 {each(0, 4)}") == "ERR bad"
-    expect get("reader", "header") == "OK header@4 old"
-    expect send("reader", "FETCH header@5\nPENDING") == "OK header@5+boxes new\nOK header@5"
-    expect send("writer", "COMMIT header@5") == "OK header@5"
-  })
-}
-
-test "a base, right or wrong, doesn't commit a part ahead of its lead" {
-  with_server(() => {
-    write("boxes@1", "none")
-    expect send("writer", "PREPARE boxes@5+header three\nPREPARE header@5+boxes sent") == "OK\nOK"
-    expect send("writer", "COMMIT header@5 0\nCOMMIT header@5 3") == "ERR bad\nERR bad"
-    expect send("writer", "PENDING") == "OK boxes@5 header@5"
-    expect get("reader", "header") == "OK header@0"
-    expect send("writer", "COMMIT boxes@5 0\nABORT header@5") == "ERR changed\nOK"
-    expect send("writer", "COMMIT header@5 0") == "ERR aborted"
-
-    // This time the lead goes first.
-    expect send("writer", "PREPARE boxes@6+header three\nPREPARE header@6+boxes sent") == "OK\nOK"
-    expect send("writer", "COMMIT boxes@6 1") == "OK boxes@6"
-    expect send("writer", "COMMIT header@6 0") == "ERR bad"
-    expect send("writer", "COMMIT header@6\nCOMMIT header@6 0") == "OK header@6\nOK header@6"
-  })
-}
-
-test "a lead is first in byte order among all of its note's keys" {
-  (others, reply) = each(
-    ("", "ERR changed"),
-    ("+m", "ERR changed"),
-    ("+z+n", "ERR changed"),
-    ("+m/1", "ERR changed"),
-    ("+z+a", "ERR bad"),
-    ("+a+z", "ERR bad"),
-    ("+Z", "ERR bad"),
-  )
-  with_server(() => {
-    expect send("writer", "PREPARE m@5{others} x\nCOMMIT m@5 4") == "OK\n{reply}"
-  })
-}
-
-// ## Unfinished updates
-
-test "what a writer left unfinished can be listed, and then committed or aborted" {
-  with_server(() => {
-    write("a@1", "x")
-    for id in ["b@3", "a@10", "a@2"] { expect send("writer", "PREPARE {id} x") == "OK" }
-    expect send("rescuer", "PENDING") == "OK a@2 a@10 b@3"
-    expect send("rescuer", "PENDING a@2") == "OK a@10 b@3"
-
-    expect send("rescuer", "COMMIT a@2") == "OK a@2"
-    for id in ["a@10", "b@3"] { expect send("rescuer", "ABORT {id}") == "OK" }
-    expect send("rescuer", "PENDING") == "OK"
-    expect send("writer", "ABORT a@10") == "OK"
-    expect send("writer", "COMMIT a@10") == "ERR aborted"
-    expect send("writer", "FETCH a@10") == "ERR missing"
-  })
-}
-
-fn prepare_all(ids: [Text]) {
-  requests = ids.map(id => "PREPARE {id} x\n").join("")
-  confirmed = "OK\n".repeat(ids.size)
-  reply = write_bytes_until("writer", requests, 1m, so_far => so_far.bytes() == confirmed)
-  expect reply.bytes() == confirmed
-}
-
-test "prepared versions are listed 1,000 at a time" {
-  with_server(() => {
-    prepare_all(List.filled_by(1_001, i => "a@{i + 1}"))
-    expect send("rescuer", "PENDING").ends_with(" a@999 a@1000")
-    expect send("rescuer", "PENDING a@1000") == "OK a@1001"
-  })
-}
-
-test "a committed version can't be aborted" {
-  with_server(() => {
-    expect get("reader", "a") == "OK a@0"
-    for number in [1, 2] { write("a@{number}", "x") }
-    for number in [1, 2] { expect send("writer", "ABORT a@{number}") == "ERR committed" }
-    expect versions_left("a") == [1, 2]
-  })
-}
-
-test "when a commit races an abort, just one of them succeeds" {
-  with_server(() => {
-    expect send("writer", "PREPARE a@1 x") == "OK"
-    replies =
-      simulate(only: [], () => tasks.map(["COMMIT", "ABORT"], word => send(word, "{word} a@1")))
-    match get("reader", "a") {
-      "OK a@1 x" => expect replies == ["OK a@1", "ERR committed"]
-      seen => expect seen == "OK a@0" and replies == ["ERR aborted", "OK"]
-    }
-  })
-}
-
-test "a retired version still counts as committed, and isn't stored again" {
-  with_server(() => {
-    expect send("writer", "PREPARE boxes@5+header three\nCOMMIT boxes@5") == "OK\nOK boxes@5"
-    write("boxes@8", "x")
-    expect versions_left("boxes") == [8]
-    power_loss()
-    start([])
-    expect send("rescuer", "STATUS boxes@5") == "OK committed"
-    expect send("rescuer", "ABORT boxes@5") == "ERR committed"
-    expect send("rescuer", "COMMIT boxes@5") == "OK boxes@8"
-    expect send("rescuer", "PREPARE boxes@5+header three") == "OK"
-    expect send("rescuer", "PENDING") == "OK"
-    expect send("rescuer", "FETCH boxes@5") == "ERR missing"
-  })
-}
-
-test "an abort stops a writer that's only slow, even after a crash or a newer commit" {
-  with_server(() => {
-    expect send("writer", "PREPARE boxes@9+header x") == "OK"
-    expect send("rescuer", "ABORT boxes@9") == "OK"
-    kill()
-    start([])
-    expect send("slow", "COMMIT boxes@9") == "ERR aborted"
-    expect send("slow", "PREPARE boxes@9+header x") == "ERR aborted"
-    expect send("slow", "ABORT boxes@9") == "OK"
-    expect send("slow", "STATUS boxes@9") == "OK aborted"
-    expect send("slow", "FETCH boxes@9") == "ERR missing"
-    expect send("other", "PREPARE boxes@10 x\nCOMMIT boxes@10") == "OK\nOK boxes@10"
-    expect send("slow", "COMMIT boxes@9") == "ERR aborted"
-  })
-}
-
-test "an abort stops a prepare that hasn't arrived, and no other" {
-  with_server(() => {
-    write("boxes@10", "x")
-    expect send("rescuer", "STATUS boxes@7") == "OK none"
-    expect send("slow", "COMMIT boxes@7") == "ERR missing"
-    expect send("rescuer", "ABORT boxes@7") == "OK"
-    expect send("slow", "PREPARE boxes@7+header two") == "ERR aborted"
-    expect send("slow", "PREPARE boxes@6 one") == "OK"
-    expect send("slow", "COMMIT boxes@6") == "OK boxes@10"
-  })
-}
-
-test "on a full disk, an abort of a version that was never seen changes nothing" {
-  with_server(() => {
-    set_disk_fault(:full)
-    expect send("rescuer", "ABORT z@1\nSTATUS z@1") == "ERR full\nOK none"
-    set_disk_fault(:ok)
-    expect send("writer", "PREPARE z@1 x") == "OK"
-  })
-}
-
-// Two rescuers send ABORT, since the second's may find the first's before that's on disk.
-test "whatever fails while a commit races aborts, what anyone was told stays true" {
-  with_server(() => {
-    expect send("writer", "PREPARE a@1 x") == "OK"
-    requests: List<Text> = ["COMMIT a@1", "ABORT a@1", "ABORT a@1"]
-    replies = simulate(() => tasks.map_index(3, i => send("racer{i}", requests[i])))
-    power_loss()
-    start([])
-    was_committed = replies.has("OK a@1") or replies.has("ERR committed")
-    was_aborted = replies.has("OK") or replies.has("ERR aborted")
-    if was_committed { expect send("later", "ABORT a@1") == "ERR committed" }
-    if was_aborted { expect send("later", "COMMIT a@1") == "ERR aborted" }
-  })
-}
-
-// A rescuer acts on this refusal, so it has to be as lasting as a confirmation.
-test "an abort isn't told that it's too late until the commit is on disk" {
-  with_server(() => {
-    expect send("writer", "PREPARE a@1 one") == "OK"
-    set_disk_fault(:slow(2s))
-    expect write_bytes("writer", "COMMIT a@1\n", 100ms).bytes().is_empty()
-    expect send("rescuer", "ABORT a@1") == "ERR committed"
-    power_loss()
-    set_disk_fault(:ok)
-    start([])
-    expect get("reader", "a") == "OK a@1 one"
-  })
-}
 
 // ## Open reads
 

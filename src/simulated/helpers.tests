@@ -1,5 +1,5 @@
 // What the simulated tests share. They run the real main on a simulated network, disk and clock.
-import server/scenarios { start, wait, write_bytes }
+import server/scenarios { start, wait, write_bytes, write_bytes_until }
 import ../main
 
 pub fn with_server(scenario: fn()) {
@@ -20,6 +20,13 @@ pub fn send(connection: Str, request: Str) -> Text {
 pub fn write(id: Str, value: Str) {
   expect send("writer", "PREPARE {id} {value}") == "OK"
   expect send("writer", "COMMIT {id}") == "OK {id}"
+}
+
+pub fn prepare_all(ids: [Text]) {
+  requests = ids.map(id => "PREPARE {id} x\n").join("")
+  confirmed = "OK\n".repeat(ids.size)
+  reply = write_bytes_until("writer", requests, 1m, so_far => so_far.bytes() == confirmed)
+  expect reply.bytes() == confirmed
 }
 
 // Opens a read and gets one record. The read stays open.

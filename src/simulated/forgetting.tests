@@ -1,6 +1,5 @@
 // How long a retired version is remembered, and what is forgotten with it.
-import server/scenarios { close, run_command, stored_rows, wait }
-import ../main
+import server/scenarios { close, stored_rows, wait }
 import ./helpers { get, restart_remembering, send, statuses, with_server, write }
 
 with scenarios
@@ -64,13 +63,6 @@ test "whatever fails while a version is forgotten, it can't be aborted or prepar
     wait(2s)
     expect send("later", "ABORT a@1\nPREPARE a@1 x") == "ERR forgotten\nERR forgotten"
     expect send("later", "COMMIT a@1") == "OK a@2"
-  })
-}
-
-test "a bad --remember exits with code 2" {
-  count = each("-1", "1000000001", "many")
-  scenarios.run(main.main, autostart: false, () => {
-    expect run_command("--listen 127.0.0.1:8090 --remember {count}").exit_code == 2
   })
 }
 

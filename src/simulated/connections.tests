@@ -5,6 +5,24 @@ import ./helpers { get, send, versions_left, with_server, write }
 
 with scenarios
 
+test "a request may end in CR LF and have leading zeros, and its reply has neither" {
+  with_server(() => {
+    expect write_bytes("writer", "PREPARE a@007 x\r\n", 1s).bytes() == "OK\n"
+    expect write_bytes("writer", "FETCH a@7\r\n", 1s).bytes() == "OK a@7 x\n"
+    expect send("writer", "COMMIT a@07 00") == "OK a@7"
+  })
+}
+
+test "a request that hasn't ended after a minute loses its connection, and changes nothing" {
+  with_server(() => {
+    waiting = write_bytes("slow", "PREPARE slow@1 x", 59s)
+    expect waiting.bytes().is_empty() and not waiting.is_closed()
+    ended = write_bytes("slow", "", 2s)
+    expect ended.bytes().is_empty() and ended.is_closed()
+    expect send("other", "STATUS slow@1") == "OK none"
+  })
+}
+
 test "a bad argument is refused, and a line that isn't a command closes the connection" {
   with_server(() => {
     reply = write_bytes("stranger", "FETCH a\nHELLO\nPREPARE a@1 x\n", 1s)

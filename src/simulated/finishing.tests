@@ -29,6 +29,16 @@ test "prepared versions are listed 1,000 at a time" {
   })
 }
 
+test "a page can follow an id that isn't there" {
+  with_server(() => {
+    prepare_all(["b@2", "b@10", "c@1"])
+    expect send("rescuer", "PENDING b@0") == "OK b@2 b@10 c@1"
+    expect send("rescuer", "PENDING b@5") == "OK b@10 c@1"
+    expect send("rescuer", "STALE 0 bb@1") == "OK c@1"
+    expect send("rescuer", "PENDING c@1") == "OK"
+  })
+}
+
 test "a committed version can't be aborted" {
   with_server(() => {
     expect get("reader", "a") == "OK a@0"

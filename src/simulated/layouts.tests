@@ -117,3 +117,22 @@ test "in the second layout, prepared versions are aged from this program's first
     expect send("later", "STALE 5\nSTALE 6") == "OK k@6 k@9\nOK"
   })
 }
+
+// This has k@2 retired, k@4 current, k@5 prepared and k@6 aborted. Its shard was stopped five
+// seconds after the prepare.
+const third_layout: [u8] = embed "third_layout.bin"
+const third_layout_stopped_ms = 1_799_349_734_247
+
+test "the third layout keeps its aborts, its ages and what it retired, with no upgrade" {
+  with_journal(third_layout, () => {
+    move_clock(Duration.from_ms(third_layout_stopped_ms - checkpoint().at))
+    began = checkpoint()
+    start([])
+    expect send("rescuer", "STALE 5\nSTALE 6") == "OK k@5\nOK"
+    expect send("rescuer", "STATUS k@2") == "OK committed"
+    expect send("rescuer", "FETCH k@2") == "ERR missing"
+    expect send("rescuer", "STATUS k@3") == "OK none"
+    expect send("rescuer", "STATUS k@6") == "OK aborted"
+    expect not began.was_logged("upgrading")
+  })
+}

@@ -1,7 +1,7 @@
 // PREPARE, and fetching what it has saved.
 import tasks
-import server/scenarios { power_loss, set_disk_fault, start }
-import ./helpers { send, with_server }
+import server/scenarios { power_loss, set_disk_fault, start, wait }
+import ./helpers { send, with_server, write }
 
 with scenarios
 
@@ -21,6 +21,21 @@ test "a prepare can be repeated, but not with another value or note" {
     expect send("writer", "PREPARE a@5+b two") == "ERR conflict"
     expect send("writer", "PREPARE a@5+c one") == "ERR conflict"
     expect send("reader", "FETCH a@5") == "OK a@5+b one"
+  })
+}
+
+test "a repeated prepare has to give its names in the same order, until its version is retired" {
+  with_server(() => {
+    expect send("writer", "PREPARE o@1+p+q x") == "OK"
+    expect send("writer", "PREPARE o@1+q+p x") == "ERR conflict"
+    expect send("reader", "FETCH o@1") == "OK o@1+p+q x"
+
+    expect send("writer", "COMMIT o@1") == "OK o@1"
+    write("o@2", "y")
+    wait(3s)
+    expect send("writer", "PREPARE o@1+q+p other") == "OK"
+    expect send("reader", "FETCH o@1") == "ERR missing"
+    expect send("reader", "STATUS o@1") == "OK committed"
   })
 }
 

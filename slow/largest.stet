@@ -1,15 +1,15 @@
 // The cases that take too long for the gate. README.md says how to run them.
 import ../test/finishing
-import ../test/shards { start_shard }
+import ../test/helpers/shards { start_shard }
 
 fn a_million_records_are_upgraded_with_no_long_silence() {
-  first_build = start_shard(1, program_variable: "FIRST_PROGRAM")
-  var crowd = first_build.connect_crowd(100)
-  crowd.must_get(List.filled_by(1_000_000, i => "PREPARE ship/{i}@1 two boxes"), "OK")
-  crowd.must_get(List.filled_by(1_000_000, i => "COMMIT ship/{i}@1"), "OK")
+  first_build = start_shard(program_variable: "FIRST_PROGRAM")
+  var client = first_build.connect(connections: 100)
+  client.must_confirm(List.filled_by(1_000_000, i => "PREPARE ship/{i}@1 two boxes"))
+  client.must_confirm(List.filled_by(1_000_000, i => "COMMIT ship/{i}@1"))
   first_build.stop()
 
-  upgraded = start_shard(1, log: :same_as_output)
+  upgraded = start_shard(folder: first_build.folder, log: :same_as_output)
   first = upgraded.printed.find_where(line => line.text.contains("upgrading"))
   lines = upgraded.printed[(first else panic("it didn't say that it was upgrading"))..]
   for at in 1..lines.size {
@@ -17,18 +17,18 @@ fn a_million_records_are_upgraded_with_no_long_silence() {
   }
 
   Log.line("the upgrade took {lines[lines.size - 1].at - lines[0].at}")
-  crowd = upgraded.connect_crowd(1)
-  crowd.must_get(["OPEN"], "OK")
-  crowd.must_get(["GET ship/999999"], "OK ship/999999@1 two boxes")
-  crowd.must_get(List.filled_by(1_000_000, i => "STATUS ship/{i}@1"), "OK committed")
+  client = upgraded.connect()
+  client.must_get("OPEN", "OK")
+  client.must_get("GET ship/999999", "OK ship/999999@1 two boxes")
+  client.must_get_each(List.filled_by(1_000_000, i => "STATUS ship/{i}@1"), "OK committed")
   upgraded.stop()
 
-  later = start_shard(1, log: :same_as_output)
+  later = start_shard(folder: first_build.folder, log: :same_as_output)
   if later.printed.any(line => line.text.contains("upgrading")) { panic("it upgraded again") }
   later.stop()
 }
 
 fn main() {
-  finishing.a_full_shard_commits_all_that_it_prepared(0, "128M", at_least: 160_000)
+  finishing.a_full_shard_commits_all_that_it_prepared("128M", at_least: 160_000)
   a_million_records_are_upgraded_with_no_long_silence()
 }

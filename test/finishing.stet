@@ -1,7 +1,9 @@
 // Fills built shards with small prepares, which all have to be finished afterward.
 import random
 import tasks
-import ./shards { Client, Shard, longest_key, one_of, scattered_key, start_shard }
+import ./helpers/clients { Client }
+import ./helpers/samples { longest_key, one_of, scattered_key }
+import ./helpers/shards { Shard, start_shard }
 
 const max_connections_at_32m = 21
 
@@ -11,21 +13,13 @@ fn shuffled(take ids: List<Text>) -> List<Text> {
   ids
 }
 
-pub fn a_full_shard_commits_all_that_it_prepared(index: u8, memory: Setting, at_least: Int) {
-  shard = start_shard(index, memory: memory)
-  var crowd = shard.connect_crowd(35)
-  ids = shuffled(crowd.fill("x", i => "{scattered_key(i / 4, 100)}@{i + 1}"))
+pub fn a_full_shard_commits_all_that_it_prepared(memory: Setting, at_least: Int) {
+  shard = start_shard(memory: memory)
+  var writers = shard.connect(connections: 35)
+  ids = writers.fill(["x"], i => "{scattered_key(i / 4, 100)}@{i + 1}", at_once: 1_750)
   if ids.size < at_least { panic("only {ids.size} versions fitted") }
-  for at, reply in crowd.ask(ids.map(id => "COMMIT {id}")) {
-    (key, number) = ids[at].cut('@')
-    if not (reply.strip_prefix("OK {key}@")?.to_int() is some(current)
-        and number?.to_int() is some(committed)
-        and current >= committed) {
-      panic("a commit of {ids[at]} gave {reply}")
-    }
-  }
-
-  if crowd.ask(["PENDING"]) != ["OK"] { panic("some versions are still pending") }
+  writers.must_confirm(shuffled(ids).map(id => "COMMIT {id}"))
+  writers.must_get("PENDING", "OK")
   shard.stop()
 }
 
@@ -46,13 +40,13 @@ fn open_large_reads(shard: Shard, count: Int, share_records: Bool) -> List<Clien
 }
 
 // The keys of this many reads would fill the shard, if any went on being counted.
-fn reads_that_end_give_their_room_back(index: u8) {
-  shard = start_shard(index, memory: "32M")
-  requests: List<Text> = ["OPEN"] + List.filled_by(1_000, n => "GET {longest_key(n)}")
+fn reads_that_end_give_their_room_back() {
+  shard = start_shard(memory: "32M")
+  keys = List.filled_by(1_000, n => longest_key(n))
   for round in 0..140 {
-    var reader = shard.connect_crowd(1)
-    reader.must_get(requests, "OK")
-    if round % 2 == 0 { reader.must_get(["CLOSE"], "OK") }
+    var reader = shard.connect()
+    reader.must_open_read(keys)
+    if round % 2 == 0 { reader.must_get("CLOSE", "OK") }
   }
 
   if shard.ask_once("PREPARE z@1 x") != "OK" { panic("reads that have ended keep it full") }
@@ -62,24 +56,25 @@ fn reads_that_end_give_their_room_back(index: u8) {
 type Reads = none_open | before_filling | after_filling
 
 // Whatever else is using its memory, every request has to get its answer.
-fn any_full_shard_finishes_all_that_it_prepared(index: u8, reads: Reads) {
+fn any_full_shard_finishes_all_that_it_prepared(reads: Reads) {
   (key_size, versions_each) = (one_of([60, 100, 100]), one_of([1, 2, 8, 100]))
   (value_size, remember) = (one_of([1, 1, 200]), one_of([0, 1_000_000_000, 1_000_000_000]))
   (share_records, commits_in_4) = (one_of([true, false]), one_of([0, 3, 4, 4]))
   drawn = (key_size, versions_each, value_size, remember, share_records, commits_in_4)
-  Log.line("shard {index} drew {drawn}")
+  shard = start_shard(memory: "32M", options: ["--remember", "{remember}"])
+  Log.line("{shard.folder} drew {drawn}")
 
-  shard = start_shard(index, memory: "32M", options: ["--remember", "{remember}"])
   writer_count = 8
   reader_count = max_connections_at_32m - writer_count
-  var crowd = shard.connect_crowd(writer_count), readers = List<Client>()
+  var writers = shard.connect(connections: writer_count), readers = List<Client>()
   if reads is :before_filling {
     readers = open_large_reads(shard, reader_count, share_records)
   }
 
-  ids = crowd.fill(
-    "v".repeat(value_size),
+  ids = writers.fill(
+    ["v".repeat(value_size)],
     i => "{scattered_key(i / versions_each, key_size)}@{i + 1}",
+    at_once: 1_750,
   )
   if reads is :after_filling {
     readers = open_large_reads(shard, reader_count, share_records)
@@ -90,10 +85,10 @@ fn any_full_shard_finishes_all_that_it_prepared(index: u8, reads: Reads) {
   })
 
   finished_first = requests.size * one_of([0, 0, 1, 2]) / 2
-  crowd.must_get(requests[..finished_first], "OK")
-  crowd.must_abort_unseen_leads()
-  crowd.must_get(requests[finished_first..], "OK")
-  if crowd.ask(["PENDING"]) != ["OK"] { panic("some versions are still pending") }
+  writers.must_confirm(requests[..finished_first])
+  writers.must_abort_unseen_leads()
+  writers.must_confirm(requests[finished_first..])
+  writers.must_get("PENDING", "OK")
   for edit reader in readers { reader.must_get("CLOSE", "OK") }
   shard.stop()
 }
@@ -101,10 +96,8 @@ fn any_full_shard_finishes_all_that_it_prepared(index: u8, reads: Reads) {
 fn main() {
   _ = tasks.all(
     // The gate has no time for 128M, which slow/largest.stet tries.
-    () => a_full_shard_commits_all_that_it_prepared(0, "64M", at_least: 72_000),
-    () => tasks.map_index(Reads.all.size, i => {
-      any_full_shard_finishes_all_that_it_prepared(u8(i + 1), Reads.all[i])
-    }),
+    () => a_full_shard_commits_all_that_it_prepared("64M", at_least: 72_000),
+    () => tasks.map(Reads.all, reads => any_full_shard_finishes_all_that_it_prepared(reads)),
   )
-  reads_that_end_give_their_room_back(4)
+  reads_that_end_give_their_room_back()
 }

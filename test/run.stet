@@ -2,19 +2,21 @@
 //
 // It runs in an empty folder.
 import tasks
-import ./shards { Client, Shard, longest_key, start_shard }
+import ./helpers/clients { Client }
+import ./helpers/samples { longest_key }
+import ./helpers/shards { Shard, start_shard }
 
 // ## A crash
 
 fn confirmed_writes_survive_a_kill() {
-  killed = start_shard(0)
+  killed = start_shard()
   var writer = killed.connect()
   writer.must_get("PREPARE header@1+boxes 40 doses", "OK")
   writer.must_get("COMMIT header@1", "OK header@1")
   writer.must_get("PREPARE header@2+boxes 50 doses", "OK")
   killed.kill()
 
-  shard = start_shard(0)
+  shard = start_shard(folder: killed.folder)
   var reader = shard.connect()
   reader.must_get("OPEN", "OK")
   reader.must_get("GET header", "OK header@1+boxes 40 doses")
@@ -24,7 +26,7 @@ fn confirmed_writes_survive_a_kill() {
 
 // The boxes are the lead, and their shard has retired them by the time that anyone asks.
 fn an_update_is_finished_after_its_writer_dies() {
-  (a, b) = (start_shard(13), start_shard(14))
+  (a, b) = (start_shard(), start_shard())
   var boxes = a.connect(), header = b.connect()
   boxes.must_get("PREPARE boxes@5+header three", "OK")
   header.must_get("PREPARE header@5+boxes sent", "OK")
@@ -32,7 +34,7 @@ fn an_update_is_finished_after_its_writer_dies() {
   boxes.must_get("PREPARE boxes@8 four", "OK")
   boxes.must_get("COMMIT boxes@8", "OK boxes@8")
   _ = tasks.sleep(3s)
-  boxes.wait_until_retired("boxes@5")
+  boxes.wait_until_retired(["boxes@5"])
 
   header.must_get("STALE 2", "OK header@5")
   header.must_get("STALE 3600", "OK")
@@ -62,11 +64,7 @@ fn write_updates(shards: [Shard], writer: Int) {
       clients[at].must_get("PREPARE {record}@{number}+{others} shipment {number}", "OK")
     }
 
-    for at, record in records {
-      if not clients[at].ask("COMMIT {record}@{number}").starts_with("OK ") {
-        panic("a commit was refused")
-      }
-    }
+    for at, record in records { clients[at].must_confirm(["COMMIT {record}@{number}"]) }
   }
 }
 
@@ -110,7 +108,7 @@ fn read_shipment(edit clients: List<Client>) -> Text {
 }
 
 fn readers_never_see_half_an_update() {
-  shards = List.filled_by(3, i => start_shard(u8(i + 1)))
+  shards = List.filled_by(3, _ => start_shard())
   _ = tasks.all(
     () => tasks.map_index(writer_count, writer => write_updates(shards, writer)),
     () => tasks.map_index(reader_count, _ => {
@@ -195,7 +193,7 @@ fn rescue_all(edit clients: List<Client>) {
 fn are_writers_done(edit client: Client) -> Bool { client.ask("STATUS done@1") == "OK aborted" }
 
 fn rescuers_finish_each_update_in_all_of_its_records_or_none() {
-  shards = List.filled_by(3, i => start_shard(u8(i + 15)))
+  shards = List.filled_by(3, _ => start_shard())
   var judge = shards.map(shard => shard.connect())
   _ = tasks.all(
     () => {
@@ -244,7 +242,7 @@ fn rescuers_finish_each_update_in_all_of_its_records_or_none() {
 // ## Commits with a base
 
 fn a_shipment_with_a_wrong_base_is_given_up_whole() {
-  (a, b) = (start_shard(21), start_shard(22))
+  (a, b) = (start_shard(), start_shard())
   var boxes = a.connect(), header = b.connect()
   boxes.must_get("PREPARE boxes@5+header three", "OK")
   header.must_get("PREPARE header@5+boxes sent", "OK")
@@ -294,7 +292,7 @@ fn take_doses(shard: Shard, writer: Int) -> Int {
 }
 
 fn writers_that_give_a_base_lose_no_dose() {
-  shard = start_shard(23)
+  shard = start_shard()
   var client = shard.connect()
   client.must_get("PREPARE stock@1 1000", "OK")
   client.must_get("COMMIT stock@1 0", "OK stock@1")
@@ -314,7 +312,7 @@ fn largest_note(n: Int, number: Int) -> Text {
 }
 
 fn the_largest_requests_work() {
-  shard = start_shard(4)
+  shard = start_shard()
   var client = shard.connect()
   (key, number) = (longest_key(0), Int.max_value())
   version = "{largest_note(0, number)} {"v".repeat(1 << 20)}"
@@ -347,77 +345,62 @@ fn write_long_history(shard: Shard, record: Str) {
     for round in 0..60 {
       id = "{record}@{round * 100 + writer + 1}"
       client.must_get("PREPARE {id} x", "OK")
-      if not client.ask("COMMIT {id}").starts_with("OK ") { panic("a commit was refused") }
+      client.must_confirm(["COMMIT {id}"])
     }
   })
 }
 
 fn a_long_pinned_history_does_not_hold_up_other_records() {
-  shard = start_shard(5)
+  shard = start_shard()
   var reader = shard.connect()
-  reader.must_get("OPEN", "OK")
-  reader.must_get("GET a", "OK a@0")
+  reader.must_open_read(["a"])
   for record in ["a", "b"] { write_long_history(shard, record) }
-  reader.wait_until_retired("b@5999")
+  reader.wait_until_retired(["b@5999"])
   for number in 1..=6_000 { reader.must_get("FETCH a@{number}", "OK a@{number} x") }
 
   reader.must_get("CLOSE", "OK")
-  for id in ["a@1", "a@5999"] { reader.wait_until_retired(id) }
+  reader.wait_until_retired(["a@1", "a@5999"])
   shard.stop()
 }
 
 fn a_long_history_is_forgotten_oldest_first() {
-  remembering = start_shard(18)
+  remembering = start_shard()
   var writer = remembering.connect()
   write_long_history(remembering, "b")
-  for number in 1..6_000 { writer.wait_until_retired("b@{number}") }
+  superseded = List.filled_by(5_999, i => "b@{i + 1}")
+  writer.wait_until_retired(superseded)
   for number in [1, 2] {
     writer.must_get("PREPARE a@{number} x", "OK")
     writer.must_get("COMMIT a@{number}", "OK a@{number}")
   }
 
-  writer.wait_until_retired("a@1")
-  for number in 1..6_000 { writer.must_get("STATUS b@{number}", "OK committed") }
+  writer.wait_until_retired(["a@1"])
+  statuses = superseded.map(id => "STATUS {id}")
+  writer.must_get_each(statuses, "OK committed")
   remembering.stop()
 
-  shard = start_shard(18, options: ["--remember", "1"])
+  shard = start_shard(folder: remembering.folder, options: ["--remember", "1"])
   var client = shard.connect()
-  for number in 1..6_000 { client.wait_for("STATUS b@{number}", "OK forgotten") }
+  client.wait_for(statuses, "OK forgotten")
   client.must_get("STATUS a@1", "OK committed")
   shard.stop()
-}
-
-// Prepares k0@1, k1@1 and so on until memory is full, and returns how many there was room for.
-fn fill_with(edit client: Client, value: Str) -> Int {
-  var prepared = 0
-  loop {
-    match client.ask("PREPARE k{prepared}@1 {value}") {
-      "OK" => prepared += 1
-      "ERR full" => return prepared
-      reply => panic("a prepare gave {reply}")
-    }
-  }
 }
 
 // Prepares stop before memory is as short as it can get, so this test and the one on long values
 // fill a shard and then restart it with less.
 fn a_full_shard_still_serves_reads_and_finishes_updates() {
-  roomier = start_shard(6, memory: "272M")
+  roomier = start_shard(memory: "272M")
   var filler = roomier.connect()
   value = "v".repeat(1 << 20)
-  prepared = fill_with(edit filler, value)
+  prepared = filler.fill([value], n => "k{n}@1").size
   roomier.stop()
 
-  shard = start_shard(6, memory: "256M")
+  shard = start_shard(folder: roomier.folder, memory: "256M")
   var writer = shard.connect()
 
   var readers = List.filled_by(60, _ => shard.connect())
   for at, edit reader in readers {
-    reader.must_get("OPEN", "OK")
-    for key in List.filled_by(20, n => longest_key(at * 20 + n)) {
-      reader.must_get("GET {key}", "OK {key}@0")
-    }
-
+    reader.must_open_read(List.filled_by(20, n => longest_key(at * 20 + n)))
     reader.must_get("GET more", "ERR full")
   }
 
@@ -436,10 +419,10 @@ fn a_full_shard_still_serves_reads_and_finishes_updates() {
 
 // Each stalled reader asks for more than its socket can hold, and for a value of its own.
 fn stalled_readers_hold_up_nobody_on_a_full_shard() {
-  shard = start_shard(7, memory: "256M")
+  shard = start_shard(memory: "256M")
   var writer = shard.connect(), reader = shard.connect()
   value = "v".repeat(1 << 20)
-  _ = fill_with(edit writer, value)
+  _ = writer.fill([value], n => "k{n}@1")
 
   requests_each = 8
   var stalled = List.filled_by(75, _ => shard.connect())
@@ -447,8 +430,7 @@ fn stalled_readers_hold_up_nobody_on_a_full_shard() {
     if n % 2 == 0 { writer.must_get("COMMIT k{n}@1", "OK k{n}@1") }
     client.must_get("OPEN", "OK")
     request = if n % 2 == 0 { "GET k{n}\n" } else { "FETCH k{n}@1\n" }
-    client.connection.send(request.repeat(requests_each))
-    client.connection.flush()
+    client.send(request.repeat(requests_each))
   }
 
   _ = tasks.sleep(500ms)
@@ -463,7 +445,7 @@ fn stalled_readers_hold_up_nobody_on_a_full_shard() {
   // None of them was cut off to make room, and each gets all of its replies once it reads again.
   for n, edit client in stalled {
     for _ in 0..requests_each {
-      if client.connection.read_line(2 << 20) != "OK k{n}@1 {value}".bytes {
+      if client.next_reply() != "OK k{n}@1 {value}" {
         panic("stalled reader {n} got a wrong reply")
       }
     }
@@ -473,16 +455,13 @@ fn stalled_readers_hold_up_nobody_on_a_full_shard() {
 }
 
 fn a_full_shard_commits_what_stalled_readers_are_fetching() {
-  shard = start_shard(8, memory: "256M")
+  shard = start_shard(memory: "256M")
   var writer = shard.connect()
   value = "v".repeat(1 << 20)
-  _ = fill_with(edit writer, value)
+  _ = writer.fill([value], n => "k{n}@1")
 
   var stalled = List.filled_by(75, _ => shard.connect())
-  for n, edit client in stalled {
-    client.connection.send("FETCH k{n}@1\n".repeat(8))
-    client.connection.flush()
-  }
+  for n, edit client in stalled { client.send("FETCH k{n}@1\n".repeat(8)) }
 
   _ = tasks.sleep(500ms)
   for n in 0..stalled.size { writer.must_get("COMMIT k{n}@1", "OK k{n}@1") }
@@ -493,9 +472,9 @@ fn a_full_shard_commits_what_stalled_readers_are_fetching() {
 }
 
 fn a_full_shard_takes_many_commits_at_once() {
-  shard = start_shard(9, memory: "256M")
+  shard = start_shard(memory: "256M")
   var filler = shard.connect()
-  prepared = fill_with(edit filler, "v".repeat(1 << 20))
+  prepared = filler.fill(["v".repeat(1 << 20)], n => "k{n}@1").size
   _ = tasks.map_index(75, first => {
     var writer = shard.connect()
     for n in first..prepared by 75 { writer.must_get("COMMIT k{n}@1", "OK k{n}@1") }
@@ -508,17 +487,16 @@ fn a_full_shard_takes_many_commits_at_once() {
 // This shard is so full that it won't let a new connection copy 1 MiB. So this tries each request
 // but PREPARE on a long value at each stage, and none of them may need room for it.
 fn a_small_full_shard_serves_long_values() {
-  roomier = start_shard(10, memory: "59M")
+  roomier = start_shard(memory: "59M")
   var filler = roomier.connect()
   value = "v".repeat(1 << 20)
   for number in 1..=7 { filler.must_get("PREPARE long@{number} {value}", "OK") }
-  _ = fill_with(edit filler, "v".repeat(30_000))
+  _ = filler.fill(["v".repeat(30_000)], n => "k{n}@1")
   roomier.stop()
 
-  shard = start_shard(10, memory: "48M")
+  shard = start_shard(folder: roomier.folder, memory: "48M")
   var holder = shard.connect()
-  holder.must_get("OPEN", "OK")
-  holder.must_get("GET long", "OK long@0")
+  holder.must_open_read(["long"])
   for number in [1, 3] { holder.must_get("COMMIT long@{number}", "OK long@{number}") }
 
   steps: List<(Text, Text)> = [
@@ -542,16 +520,16 @@ fn a_small_full_shard_serves_long_values() {
   }
 
   holder.must_get("CLOSE", "OK")
-  for id in ["long@1", "long@2", "long@3"] { holder.wait_until_retired(id) }
+  holder.wait_until_retired(["long@1", "long@2", "long@3"])
   shard.stop()
 }
 
 fn a_full_shard_answers_large_requests() {
-  shard = start_shard(11, memory: "128M")
+  shard = start_shard(memory: "128M")
   var filler = shard.connect()
   value = "v".repeat(1 << 20)
   filler.must_get("PREPARE long@1 {value}", "OK")
-  _ = fill_with(edit filler, "v".repeat(30_000))
+  _ = filler.fill(["v".repeat(30_000)], n => "k{n}@1")
 
   // Memory is measured roughly, so there may be room for another.
   var number = 2
@@ -571,20 +549,13 @@ fn a_full_shard_answers_large_requests() {
   shard.stop()
 }
 
-fn use_up_spare_aborts(shard: Shard) {
-  var rescuers = shard.connect_crowd(8)
-  rescuers.must_abort_unseen_leads()
-}
-
 fn a_full_shard_with_no_spare_aborts_only_aborts_what_it_has_seen() {
-  shard = start_shard(12, memory: "64M")
+  shard = start_shard(memory: "64M")
   var client = shard.connect()
   for id in ["a@1", "b@1"] { client.must_get("PREPARE {id} x", "OK") }
-  _ = fill_with(edit client, "v".repeat(30_000))
-  var number = 1
-  while client.ask("PREPARE small@{number} x") == "OK" { number += 1 }
+  _ = client.fill(["v".repeat(30_000), "x"], n => "k{n}@1")
 
-  use_up_spare_aborts(shard)
+  shard.connect(connections: 8).must_abort_unseen_leads()
   client.must_get("ABORT z@1", "ERR full")
   client.must_get("STATUS z@1", "OK none")
   for _ in 0..2 { client.must_get("ABORT a@1", "OK") }
@@ -594,14 +565,12 @@ fn a_full_shard_with_no_spare_aborts_only_aborts_what_it_has_seen() {
 }
 
 fn a_full_shard_takes_commits_with_a_base() {
-  shard = start_shard(24, memory: "64M")
+  shard = start_shard(memory: "64M")
   var client = shard.connect()
   for id in ["a@1", "a@2"] { client.must_get("PREPARE {id} x", "OK") }
-  _ = fill_with(edit client, "v".repeat(30_000))
-  var number = 1
-  while client.ask("PREPARE small@{number} x") == "OK" { number += 1 }
+  prepared = client.fill(["v".repeat(30_000), "x"], n => "k{n}@1").size
 
-  client.must_get("PREPARE small@{number} x", "ERR full")
+  client.must_get("PREPARE k{prepared}@1 x", "ERR full")
   client.must_get("COMMIT a@1 0", "OK a@1")
   client.must_get("COMMIT a@2 0", "ERR changed")
   client.must_get("STATUS a@2", "OK aborted")
@@ -610,38 +579,32 @@ fn a_full_shard_takes_commits_with_a_base() {
 
 // The pause is long enough for the runtime to free the buffer that it wrote the last value from.
 fn a_full_shard_stays_full_until_a_version_is_removed() {
-  shard = start_shard(19, memory: "256M")
+  shard = start_shard(memory: "256M")
   var client = shard.connect()
-  _ = fill_with(edit client, "v".repeat(1 << 20))
-  var number = 1
-  while client.ask("PREPARE small@{number} x") == "OK" { number += 1 }
+  prepared = client.fill(["v".repeat(1 << 20), "x"], n => "k{n}@1").size
 
-  use_up_spare_aborts(shard)
+  shard.connect(connections: 8).must_abort_unseen_leads()
   _ = tasks.sleep(2s)
   client.must_get("ABORT z@1", "ERR full")
-  client.must_get("PREPARE small@{number} x", "ERR full")
+  client.must_get("PREPARE k{prepared}@1 x", "ERR full")
 
   for id in ["k0@1", "k1@1"] { client.must_get("ABORT {id}", "OK") }
   client.must_get("ABORT z@1", "OK")
-  client.must_get("PREPARE small@{number} x", "OK")
+  client.must_get("PREPARE k{prepared}@1 x", "OK")
   shard.stop()
 }
 
 // Only about half of what the reads took comes free, so they get 20 MiB to fill.
 fn a_shard_that_reads_filled_has_room_once_they_close() {
-  shard = start_shard(20, memory: "256M")
+  shard = start_shard(memory: "256M")
   var writer = shard.connect()
-  _ = fill_with(edit writer, "v".repeat(1 << 20))
+  _ = writer.fill(["v".repeat(1 << 20)], n => "k{n}@1")
   for n in 0..20 { writer.must_get("ABORT k{n}@1", "OK") }
 
   var readers = List<Client>()
   while writer.ask("PREPARE small@{readers.size + 1} x") == "OK" {
     var reader = shard.connect()
-    reader.must_get("OPEN", "OK")
-    for key in List.filled_by(1_000, n => longest_key(readers.size * 1_000 + n)) {
-      reader.must_get("GET {key}", "OK {key}@0")
-    }
-
+    reader.must_open_read(List.filled_by(1_000, n => longest_key(readers.size * 1_000 + n)))
     readers.push(take reader)
   }
 

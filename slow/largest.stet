@@ -1,5 +1,5 @@
 // The cases that take too long for the gate. README.md says how to run them.
-import ../test/finishing
+import ../test/full_shard_finishing
 import ../test/helpers/shards { start_shard }
 
 fn a_million_records_are_upgraded_with_no_long_silence() {
@@ -29,6 +29,6 @@ fn a_million_records_are_upgraded_with_no_long_silence() {
 }
 
 fn main() {
-  finishing.a_full_shard_commits_all_that_it_prepared("128M", at_least: 160_000)
+  full_shard_finishing.a_full_shard_commits_all_that_it_prepared("128M", at_least: 160_000)
   a_million_records_are_upgraded_with_no_long_silence()
 }

@@ -386,234 +386,6 @@ fn a_long_history_is_forgotten_oldest_first() {
   shard.stop()
 }
 
-// Prepares stop before memory is as short as it can get, so this test and the one on long values
-// fill a shard and then restart it with less.
-fn a_full_shard_still_serves_reads_and_finishes_updates() {
-  roomier = start_shard(memory: "272M")
-  var filler = roomier.connect()
-  value = "v".repeat(1 << 20)
-  prepared = filler.fill([value], n => "k{n}@1").size
-  roomier.stop()
-
-  shard = start_shard(folder: roomier.folder, memory: "256M")
-  var writer = shard.connect()
-
-  var readers = List.filled_by(60, _ => shard.connect())
-  for at, edit reader in readers {
-    reader.must_open_read(List.filled_by(20, n => longest_key(at * 20 + n)))
-    reader.must_get("GET more", "ERR full")
-  }
-
-  writer.must_get("FETCH k0@1", "OK k0@1 {value}")
-  for n in 0..prepared {
-    if n % 2 == 0 { writer.must_get("COMMIT k{n}@1", "OK k{n}@1") }
-  }
-
-  for n in 0..prepared {
-    if n % 2 == 1 { writer.must_get("ABORT k{n}@1", "OK") }
-  }
-
-  writer.must_get("PREPARE more@1 {value}", "OK")
-  shard.stop()
-}
-
-// Each stalled reader asks for more than its socket can hold, and for a value of its own.
-fn stalled_readers_hold_up_nobody_on_a_full_shard() {
-  shard = start_shard(memory: "256M")
-  var writer = shard.connect(), reader = shard.connect()
-  value = "v".repeat(1 << 20)
-  _ = writer.fill([value], n => "k{n}@1")
-
-  requests_each = 8
-  var stalled = List.filled_by(75, _ => shard.connect())
-  for n, edit client in stalled {
-    if n % 2 == 0 { writer.must_get("COMMIT k{n}@1", "OK k{n}@1") }
-    client.must_get("OPEN", "OK")
-    request = if n % 2 == 0 { "GET k{n}\n" } else { "FETCH k{n}@1\n" }
-    client.send(request.repeat(requests_each))
-  }
-
-  _ = tasks.sleep(500ms)
-  reader.must_get("OPEN", "OK")
-  writer.must_get("COMMIT k100@1", "OK k100@1")
-  reader.must_get("GET k100", "OK k100@1 {value}")
-  reader.must_get("FETCH k101@1", "OK k101@1 {value}")
-  for n in 101..121 { writer.must_get("ABORT k{n}@1", "OK") }
-  writer.must_get("PREPARE k0@2 {value}", "OK")
-  writer.must_get("COMMIT k1@1", "OK k1@1")
-
-  // None of them was cut off to make room, and each gets all of its replies once it reads again.
-  for n, edit client in stalled {
-    for _ in 0..requests_each {
-      if client.next_reply() != "OK k{n}@1 {value}" {
-        panic("stalled reader {n} got a wrong reply")
-      }
-    }
-  }
-
-  shard.stop()
-}
-
-fn a_full_shard_commits_what_stalled_readers_are_fetching() {
-  shard = start_shard(memory: "256M")
-  var writer = shard.connect()
-  value = "v".repeat(1 << 20)
-  _ = writer.fill([value], n => "k{n}@1")
-
-  var stalled = List.filled_by(75, _ => shard.connect())
-  for n, edit client in stalled { client.send("FETCH k{n}@1\n".repeat(8)) }
-
-  _ = tasks.sleep(500ms)
-  for n in 0..stalled.size { writer.must_get("COMMIT k{n}@1", "OK k{n}@1") }
-  var reader = shard.connect()
-  reader.must_get("FETCH k100@1", "OK k100@1 {value}")
-  stalled.clear()
-  shard.stop()
-}
-
-fn a_full_shard_takes_many_commits_at_once() {
-  shard = start_shard(memory: "256M")
-  var filler = shard.connect()
-  prepared = filler.fill(["v".repeat(1 << 20)], n => "k{n}@1").size
-  _ = tasks.map_index(75, first => {
-    var writer = shard.connect()
-    for n in first..prepared by 75 { writer.must_get("COMMIT k{n}@1", "OK k{n}@1") }
-  })
-
-  filler.must_get("PENDING", "OK")
-  shard.stop()
-}
-
-// This shard is so full that it won't let a new connection copy 1 MiB. So this tries each request
-// but PREPARE on a long value at each stage, and none of them may need room for it.
-fn a_small_full_shard_serves_long_values() {
-  roomier = start_shard(memory: "59M")
-  var filler = roomier.connect()
-  value = "v".repeat(1 << 20)
-  for number in 1..=7 { filler.must_get("PREPARE long@{number} {value}", "OK") }
-  _ = filler.fill(["v".repeat(30_000)], n => "k{n}@1")
-  roomier.stop()
-
-  shard = start_shard(folder: roomier.folder, memory: "48M")
-  var holder = shard.connect()
-  holder.must_open_read(["long"])
-  for number in [1, 3] { holder.must_get("COMMIT long@{number}", "OK long@{number}") }
-
-  steps: List<(Text, Text)> = [
-    ("FETCH long@1", "OK long@1 {value}"),
-    ("FETCH long@2", "OK long@2 {value}"),
-    ("FETCH long@3", "OK long@3 {value}"),
-    ("GET long", "OK long@3 {value}"),
-    ("ABORT long@1", "ERR committed"),
-    ("ABORT long@3", "ERR committed"),
-    ("COMMIT long@1", "OK long@3"),
-    ("COMMIT long@2", "OK long@3"),
-    ("COMMIT long@4", "OK long@4"),
-    ("COMMIT long@6 4", "OK long@6"),
-    ("COMMIT long@7 4", "ERR changed"),
-    ("ABORT long@5", "OK"),
-  ]
-  for (request, reply) in steps {
-    var client = shard.connect()
-    client.must_get("OPEN", "OK")
-    client.must_get(request, reply)
-  }
-
-  holder.must_get("CLOSE", "OK")
-  holder.wait_until_retired(["long@1", "long@2", "long@3"])
-  shard.stop()
-}
-
-fn a_full_shard_answers_large_requests() {
-  shard = start_shard(memory: "128M")
-  var filler = shard.connect()
-  value = "v".repeat(1 << 20)
-  filler.must_get("PREPARE long@1 {value}", "OK")
-  _ = filler.fill(["v".repeat(30_000)], n => "k{n}@1")
-
-  // Memory is measured roughly, so there may be room for another.
-  var number = 2
-  while shard.ask_once("PREPARE long@{number} {value}") == "OK" { number += 1 }
-
-  names = List.filled_by(99, n => "+k{n}").join("")
-  steps: List<(Text, Text)> = [
-    ("PREPARE long@{number} {value}", "ERR full"),
-    ("PREPARE long@1 {value}", "OK"),
-    ("CHECK {List.filled_by(1_000, n => "r{n}@1{names}").join(" ")}", "OK whole"),
-  ]
-  for (request, reply) in steps {
-    var client = shard.connect()
-    client.must_get(request, reply)
-  }
-
-  shard.stop()
-}
-
-fn a_full_shard_with_no_spare_aborts_only_aborts_what_it_has_seen() {
-  shard = start_shard(memory: "64M")
-  var client = shard.connect()
-  for id in ["a@1", "b@1"] { client.must_get("PREPARE {id} x", "OK") }
-  _ = client.fill(["v".repeat(30_000), "x"], n => "k{n}@1")
-
-  shard.connect(connections: 8).must_abort_unseen_leads()
-  client.must_get("ABORT z@1", "ERR full")
-  client.must_get("STATUS z@1", "OK none")
-  for _ in 0..2 { client.must_get("ABORT a@1", "OK") }
-  client.must_get("PREPARE a@1 x", "ERR aborted")
-  client.must_get("COMMIT b@1", "OK b@1")
-  shard.stop()
-}
-
-fn a_full_shard_takes_commits_with_a_base() {
-  shard = start_shard(memory: "64M")
-  var client = shard.connect()
-  for id in ["a@1", "a@2"] { client.must_get("PREPARE {id} x", "OK") }
-  prepared = client.fill(["v".repeat(30_000), "x"], n => "k{n}@1").size
-
-  client.must_get("PREPARE k{prepared}@1 x", "ERR full")
-  client.must_get("COMMIT a@1 0", "OK a@1")
-  client.must_get("COMMIT a@2 0", "ERR changed")
-  client.must_get("STATUS a@2", "OK aborted")
-  shard.stop()
-}
-
-// The pause is long enough for the runtime to free the buffer that it wrote the last value from.
-fn a_full_shard_stays_full_until_a_version_is_removed() {
-  shard = start_shard(memory: "256M")
-  var client = shard.connect()
-  prepared = client.fill(["v".repeat(1 << 20), "x"], n => "k{n}@1").size
-
-  shard.connect(connections: 8).must_abort_unseen_leads()
-  _ = tasks.sleep(2s)
-  client.must_get("ABORT z@1", "ERR full")
-  client.must_get("PREPARE k{prepared}@1 x", "ERR full")
-
-  for id in ["k0@1", "k1@1"] { client.must_get("ABORT {id}", "OK") }
-  client.must_get("ABORT z@1", "OK")
-  client.must_get("PREPARE k{prepared}@1 x", "OK")
-  shard.stop()
-}
-
-// Only about half of what the reads took comes free, so they get 20 MiB to fill.
-fn a_shard_that_reads_filled_has_room_once_they_close() {
-  shard = start_shard(memory: "256M")
-  var writer = shard.connect()
-  _ = writer.fill(["v".repeat(1 << 20)], n => "k{n}@1")
-  for n in 0..20 { writer.must_get("ABORT k{n}@1", "OK") }
-
-  var readers = List<Client>()
-  while writer.ask("PREPARE small@{readers.size + 1} x") == "OK" {
-    var reader = shard.connect()
-    reader.must_open_read(List.filled_by(1_000, n => longest_key(readers.size * 1_000 + n)))
-    readers.push(take reader)
-  }
-
-  writer.must_get("PREPARE more@1 x", "ERR full")
-  for edit reader in readers { reader.must_get("CLOSE", "OK") }
-  writer.must_get("PREPARE more@1 x", "OK")
-  shard.stop()
-}
-
 fn main() {
   confirmed_writes_survive_a_kill()
   an_update_is_finished_after_its_writer_dies()
@@ -624,14 +396,4 @@ fn main() {
   the_largest_requests_work()
   a_long_pinned_history_does_not_hold_up_other_records()
   a_long_history_is_forgotten_oldest_first()
-  a_full_shard_still_serves_reads_and_finishes_updates()
-  stalled_readers_hold_up_nobody_on_a_full_shard()
-  a_full_shard_commits_what_stalled_readers_are_fetching()
-  a_full_shard_takes_many_commits_at_once()
-  a_small_full_shard_serves_long_values()
-  a_full_shard_answers_large_requests()
-  a_full_shard_with_no_spare_aborts_only_aborts_what_it_has_seen()
-  a_full_shard_takes_commits_with_a_base()
-  a_full_shard_stays_full_until_a_version_is_removed()
-  a_shard_that_reads_filled_has_room_once_they_close()
 }

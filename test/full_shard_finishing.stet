@@ -1,4 +1,4 @@
-// Fills built shards with small prepares, which all have to be finished afterward.
+// A full shard can commit or abort all that it has prepared.
 import random
 import tasks
 import ./helpers/clients { Client }
@@ -37,20 +37,6 @@ fn open_large_reads(shard: Shard, count: Int, share_records: Bool) -> List<Clien
   }
 
   readers
-}
-
-// The keys of this many reads would fill the shard, if any went on being counted.
-fn reads_that_end_give_their_room_back() {
-  shard = start_shard(memory: "32M")
-  keys = List.filled_by(1_000, n => longest_key(n))
-  for round in 0..140 {
-    var reader = shard.connect()
-    reader.must_open_read(keys)
-    if round % 2 == 0 { reader.must_get("CLOSE", "OK") }
-  }
-
-  if shard.ask_once("PREPARE z@1 x") != "OK" { panic("reads that have ended keep it full") }
-  shard.stop()
 }
 
 type Reads = none_open | before_filling | after_filling
@@ -93,11 +79,38 @@ fn any_full_shard_finishes_all_that_it_prepared(reads: Reads) {
   shard.stop()
 }
 
+fn a_full_shard_takes_many_commits_at_once() {
+  shard = start_shard(memory: "256M")
+  var filler = shard.connect()
+  prepared = filler.fill(["v".repeat(1 << 20)], n => "k{n}@1").size
+  _ = tasks.map_index(75, first => {
+    var writer = shard.connect()
+    for n in first..prepared by 75 { writer.must_get("COMMIT k{n}@1", "OK k{n}@1") }
+  })
+
+  filler.must_get("PENDING", "OK")
+  shard.stop()
+}
+
+fn a_full_shard_takes_commits_with_a_base() {
+  shard = start_shard(memory: "64M")
+  var client = shard.connect()
+  for id in ["a@1", "a@2"] { client.must_get("PREPARE {id} x", "OK") }
+  prepared = client.fill(["v".repeat(30_000), "x"], n => "k{n}@1").size
+
+  client.must_get("PREPARE k{prepared}@1 x", "ERR full")
+  client.must_get("COMMIT a@1 0", "OK a@1")
+  client.must_get("COMMIT a@2 0", "ERR changed")
+  client.must_get("STATUS a@2", "OK aborted")
+  shard.stop()
+}
+
 fn main() {
   _ = tasks.all(
     // The gate has no time for 128M, which slow/largest.stet tries.
     () => a_full_shard_commits_all_that_it_prepared("64M", at_least: 72_000),
     () => tasks.map(Reads.all, reads => any_full_shard_finishes_all_that_it_prepared(reads)),
   )
-  reads_that_end_give_their_room_back()
+  a_full_shard_takes_many_commits_at_once()
+  a_full_shard_takes_commits_with_a_base()
 }

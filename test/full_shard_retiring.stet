@@ -1,4 +1,4 @@
-// Has open reads fill built shards with small versions, which all have to be retired afterward.
+// A shard that an open read has filled retires and forgets its old versions once that read ends.
 import tasks
 import ./helpers/samples { one_of, scattered_key }
 import ./helpers/shards { Shard, start_shard }

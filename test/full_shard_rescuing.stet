@@ -1,4 +1,4 @@
-// Has rescuers abort leads that never arrived, on built shards whose memory is full.
+// A full shard lets rescuers abort leads that never arrived, up to its limit.
 import tasks
 import ./helpers/samples { scattered_key }
 import ./helpers/shards { Shard, start_shard }
@@ -93,10 +93,26 @@ fn each_time_that_a_shard_fills_it_takes_just_1000_unseen_aborts() {
   shard.stop()
 }
 
+fn a_full_shard_with_no_spare_aborts_only_aborts_what_it_has_seen() {
+  shard = start_shard(memory: "64M")
+  var client = shard.connect()
+  for id in ["a@1", "b@1"] { client.must_get("PREPARE {id} x", "OK") }
+  _ = client.fill(["v".repeat(30_000), "x"], n => "k{n}@1")
+
+  shard.connect(connections: 8).must_abort_unseen_leads()
+  client.must_get("ABORT z@1", "ERR full")
+  client.must_get("STATUS z@1", "OK none")
+  for _ in 0..2 { client.must_get("ABORT a@1", "OK") }
+  client.must_get("PREPARE a@1 x", "ERR aborted")
+  client.must_get("COMMIT b@1", "OK b@1")
+  shard.stop()
+}
+
 fn main() {
   _ = tasks.all(
     () => two_full_shards_free_each_other(),
     () => a_full_shard_takes_aborts_with_the_longest_keys(),
     () => each_time_that_a_shard_fills_it_takes_just_1000_unseen_aborts(),
   )
+  a_full_shard_with_no_spare_aborts_only_aborts_what_it_has_seen()
 }

@@ -1,8 +1,8 @@
-// When a full shard has room again, and when it has not.
+// A full shard has room again once memory has really come free, and no sooner.
 import tasks
+import ./helpers/clients { Client }
 import ./helpers/samples { longest_key }
 import ./helpers/shards { start_shard }
-import ./helpers/clients { Client }
 
 // The pause is long enough for the runtime to free the buffer that it wrote the last value from.
 fn a_full_shard_stays_full_until_a_version_is_removed() {

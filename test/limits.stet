@@ -1,4 +1,5 @@
 // The limits on requests and connections.
+import tasks
 import ./helpers/samples { longest_key }
 import ./helpers/shards { start_shard }
 
@@ -34,4 +35,33 @@ fn the_largest_requests_work() {
   shard.stop()
 }
 
-fn main() { the_largest_requests_work() }
+fn a_request_that_is_cut_off_changes_nothing() {
+  shard = start_shard()
+  var writer = shard.connect()
+  writer.send("PREPARE cut@1 x")
+  writer.close_its_side()
+  writer.must_be_closed()
+  shard.connect().must_get("STATUS cut@1", "OK none")
+  shard.stop()
+}
+
+fn one_connection_too_many_is_refused_until_another_closes() {
+  shard = start_shard(memory: "64M")
+  var clients = List.filled_by(42, _ => shard.connect())
+  for edit client in clients { client.must_get("PENDING", "OK") }
+
+  var refused = shard.connect()
+  if refused.next_reply() != "ERR busy" { panic("the 43rd connection wasn't told ERR busy") }
+  refused.must_be_closed()
+
+  _ = clients.pop()
+  _ = tasks.sleep(1s)
+  shard.connect().must_get("PENDING", "OK")
+  shard.stop()
+}
+
+fn main() {
+  the_largest_requests_work()
+  a_request_that_is_cut_off_changes_nothing()
+  one_connection_too_many_is_refused_until_another_closes()
+}

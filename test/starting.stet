@@ -1,5 +1,6 @@
-// Starting a shard on a folder that another has used.
-import ./helpers/shards { start_shard }
+// Starting a shard after a crash, and the starts that are refused.
+import exec
+import ./helpers/shards { must_refuse_to_start, start_shard }
 
 fn confirmed_writes_survive_a_kill() {
   killed = start_shard()
@@ -17,4 +18,23 @@ fn confirmed_writes_survive_a_kill() {
   shard.stop()
 }
 
-fn main() { confirmed_writes_survive_a_kill() }
+fn a_folder_that_is_in_use_is_refused() {
+  shard = start_shard()
+  var client = shard.connect()
+  client.must_get("PREPARE a@1 x", "OK")
+  must_refuse_to_start(shard.folder, exit_code: 3)
+  client.must_get("COMMIT a@1", "OK a@1")
+  shard.stop()
+}
+
+fn a_folder_that_should_be_there_is_not_made_anew() {
+  must_refuse_to_start("lost", exit_code: 2, settings: [
+    exec.EnvVar { name: "DATA_THERE", value: "1" },
+  ])
+}
+
+fn main() {
+  confirmed_writes_survive_a_kill()
+  a_folder_that_is_in_use_is_refused()
+  a_folder_that_should_be_there_is_not_made_anew()
+}

@@ -32,6 +32,8 @@ pub fn Client.send(edit self, text: Str) {
   @links[0].connection.flush()
 }
 
+pub fn Client.close_its_side(self) { _ = Net.shutdown(@links[0].socket) }
+
 pub fn Client.next_reply(edit self) -> Text { @links[0].next_reply() }
 
 pub fn Client.ask(edit self, request: Str) -> Text {
@@ -72,6 +74,12 @@ pub fn Client.must_get(edit self, request: Str, wanted: Str) {
 
 pub fn Client.must_get_each(edit self, requests: [Text], wanted: Str) {
   for at, reply in @ask_each(requests) { must_match(requests[at], reply, reply == wanted) }
+}
+
+// The shard has to close the connection, with nothing more to read.
+pub fn Client.must_be_closed(edit self) {
+  unread = @links[0].connection.read_some(200) catch :closed { return }
+  panic("a connection that should be closed gave {unread.utf8_lossy()}")
 }
 
 // Each of these writes has to succeed, in whatever order they arrive.

@@ -9,8 +9,18 @@ import ./clients { Client }
 pub type Shard { process: exec.Child, port: net.Port, pub folder: Text, pub printed: List<Printed> }
 pub data Printed { text: Text, at: MonotonicTime }
 
-// It gets a new folder, unless it's given an earlier shard's. It picks a free port, since scripts
-// run side by side.
+// It picks a free port, since scripts run side by side.
+fn command(
+  folder: Text,
+  options: List<Text> = [],
+  program_variable: Literal = "PROGRAM",
+) -> exec.Command {
+  program = Env.get(program_variable) else panic("{program_variable} isn't set")
+  arguments: List<Text> = ["--listen", "127.0.0.1:0", "--data", folder] + options
+  exec.any_program(program, arguments)
+}
+
+// It gets a new folder, unless it's given an earlier shard's.
 pub fn start_shard(
   folder: Text? = none,
   memory: Setting = "1G",
@@ -18,10 +28,8 @@ pub fn start_shard(
   program_variable: Literal = "PROGRAM",
   log: exec.Stdio = :inherit,
 ) -> Shard {
-  program = Env.get(program_variable) else panic("{program_variable} isn't set")
   data_folder = folder else "shard-{codec.hex(Random.bytes(6))}"
-  arguments: List<Text> = ["--listen", "127.0.0.1:0", "--data", data_folder] + options
-  :started(process) = exec.start(exec.any_program(program, arguments), exec.Start {
+  :started(process) = exec.start(command(data_folder, options, program_variable), exec.Start {
     output: :pipe,
     error: log,
     settings: [exec.EnvVar { name: "STET_MEMORY", value: memory }],
@@ -37,6 +45,15 @@ pub fn start_shard(
   port =
     printed.last()?.text.cut_last(':').1?.to_int() else panic("the server didn't give its port")
   Shard { process, port: net.Port(port), folder: data_folder, printed }
+}
+
+// A shard on this folder has to exit with this code, and never say that it's listening.
+pub fn must_refuse_to_start(folder: Text, exit_code: Int, settings: List<exec.EnvVar> = []) {
+  ended = exec.run(command(folder), exec.Start { settings }, timeout: 1m)
+  if ended.status != :exited(exit_code) { panic("a start on {folder} ended as {ended.status}") }
+  if ended.unchecked_output.contains("listening") or ended.error.contains("listening") {
+    panic("a start on {folder} said that it was listening")
+  }
 }
 
 pub fn Shard.stop(self) {

@@ -24,7 +24,7 @@ pub fn versions_to_fetch(gathered: [Note]) -> List<VersionId> {
     invariant every i in 0..at { is_covered(gathered, gathered[i], wanted) }
 
     if newest.get(note.key) is some(number) and number > note.number {
-      wanted.push(VersionId { key: note.key, number })
+      wanted.push((note.key, number))
     }
   }
 
@@ -65,7 +65,7 @@ spec fn is_whole(gathered: [Note]) -> Bool {
 // If `seen` is too old to go with the rest, then its record is among those to be fetched.
 spec fn is_covered(gathered: [Note], seen: Note, wanted: [VersionId]) -> Bool {
   if any part in gathered { tears(part, seen) } {
-    any id in wanted { id.key == seen.key }
+    any (key, _) in wanted { key == seen.key }
   } else {
     true
   }
@@ -73,14 +73,15 @@ spec fn is_covered(gathered: [Note], seen: Note, wanted: [VersionId]) -> Bool {
 
 // The reader saw part of this update, and an older version of this record.
 spec fn is_missing_part(gathered: [Note], id: VersionId) -> Bool {
+  (key, number) = id
   any part in gathered {
-    part.number == id.number
-      and any other in gathered { other.key == id.key and tears(part, other) }
+    part.number == number and any other in gathered { other.key == key and tears(part, other) }
   }
 }
 
 spec fn is_newest_named(gathered: [Note], id: VersionId) -> Bool {
-  every part in gathered { not part.others.has(id.key) or part.number <= id.number }
+  (key, number) = id
+  every part in gathered { not part.others.has(key) or part.number <= number }
 }
 
 // `fetched` belongs to the same update as `seen`, and so names no record that `seen` doesn't.
@@ -93,8 +94,8 @@ spec fn is_same_update(seen: Note, fetched: Note) -> Bool {
 // the reader already had of a record that wasn't listed.
 spec fn is_after_fetching(gathered: [Note], wanted: [VersionId], mended: [Note]) -> Bool {
   every note in mended {
-    (gathered.has(note) and every id in wanted { id.key != note.key })
-      or ((any id in wanted { id.key == note.key and id.number == note.number })
+    (gathered.has(note) and every (key, _) in wanted { key != note.key })
+      or (wanted.has((note.key, note.number))
         and any seen in gathered { is_same_update(seen, note) })
   }
 }

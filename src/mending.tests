@@ -3,7 +3,7 @@ fn note(key: Key, number: Number, others: notes.Others = []) -> Note {
 }
 
 fn to_fetch(gathered: [Note]) -> List<Text> {
-  versions_to_fetch(gathered).map(id => "{id.key}@{id.number}")
+  versions_to_fetch(gathered).map(((key, number)) => "{key}@{number}")
 }
 
 test "all of an update is whole, and so is none of it" {

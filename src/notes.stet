@@ -17,10 +17,11 @@ pub type Number = Int where 0 <= it
 pub type Others = List<Key> where it.size < max_records_per_update
 pub type Value = Text where is_value(it)
 
-pub data VersionId { key: Key, number: Number }
+// This is the key of the store's tables. Making it a record would mean upgrading every folder.
+pub type VersionId = (Key, Number)
 
 // A version, and the number of the one that its writer read.
-pub data Based { id: VersionId, base: Number } where base < id.number
+pub data Based { id: VersionId, base: Number } where base < id.1
 
 // Says which version of a record this is, and which other records its update changed.
 pub data Note { key: Key, number: Number, others: Others }

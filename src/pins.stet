@@ -57,9 +57,10 @@ spec fn Pins.has_same_pins_except(self, before: Pins, read_id: ReadId, key: Key)
 pub fn Pins.is_needed(self, id: VersionId, now: MonotonicTime) -> Bool {
   // It's needed exactly when a read that's still open saw this version or an older one.
   claim result == any read_id: ReadId {
-    @pin_of(read_id, id.key) is some(pin) and now < pin.expires and pin.seen <= id.number
+    @pin_of(read_id, id.0) is some(pin) and now < pin.expires and pin.seen <= id.1
   }
 
-  pins = @by_record.get(id.key) else return false
-  pins.any((_, pin) => now < pin.expires and pin.seen <= id.number)
+  (key, number) = id
+  pins = @by_record.get(key) else return false
+  pins.any((_, pin) => now < pin.expires and pin.seen <= number)
 }

@@ -66,11 +66,11 @@ fn parse_prepare(arguments: Str) -> Write {
 
 fn parse_commit(arguments: Str) -> Write {
   (word, rest) = arguments.cut(' ')
-  id = parse_held_id(word)
-  digits = rest else return :commit(id)
+  (key, number) = parse_held_id(word)
+  digits = rest else return :commit((key, number))
   base = digits.parse_digits(10) else fail Refusal.bad
-  if base >= id.number { fail Refusal.bad }
-  :commit_based(Based { id, base })
+  if base >= number { fail Refusal.bad }
+  :commit_based(Based { id: (key, number), base })
 }
 
 fn parse_stale(arguments: Str) -> Query {
@@ -102,7 +102,7 @@ fn parse_gathered(arguments: Str) -> List<Note> {
 // Reads a word such as "header/7@12+boxes/7+dest/7".
 fn parse_note(word: Str) -> Note {
   (id, rest) = word.cut('+')
-  VersionId { key, number } = parse_id(id)
+  (key, number) = parse_id(id)
   var others: Others = []
   if rest is some(names) {
     for name in names.split('+') {
@@ -118,14 +118,14 @@ fn parse_note(word: Str) -> Note {
 fn parse_id(word: Str) -> VersionId {
   (key, digits) = word.cut('@')
   number = digits?.parse_digits(10) else fail Refusal.bad
-  VersionId { key: parse_key(key), number }
+  (parse_key(key), number)
 }
 
 // The same, where version 0 makes no sense because no shard holds it.
 fn parse_held_id(word: Str) -> VersionId {
-  id = parse_id(word)
-  if id.number == 0 { fail Refusal.bad }
-  id
+  (key, number) = parse_id(word)
+  if number == 0 { fail Refusal.bad }
+  (key, number)
 }
 
 fn parse_key(word: Str) -> Key { Key.of(word) else fail Refusal.bad }
@@ -155,4 +155,4 @@ pub fn status_reply(status: Status, age: Int?) -> Text {
 }
 
 // Each one follows a space, in the form that FETCH takes.
-fn words_for(ids: [VersionId]) -> Text { ids.map(id => " {id.key}@{id.number}").join("") }
+fn words_for(ids: [VersionId]) -> Text { ids.map(((key, number)) => " {key}@{number}").join("") }

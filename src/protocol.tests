@@ -82,8 +82,9 @@ test "a version is sent in the form that it's prepared in" (key: Key, version: V
 }
 
 test "a base is read as it was sent, if it's below its version" (id: VersionId, base: Number) {
-  line = "COMMIT {id.key}@{id.number} {base}"
-  if base < id.number {
+  (key, number) = id
+  line = "COMMIT {key}@{number} {base}"
+  if base < number {
     expect parse(line) == :write(:commit_based(Based { id, base }))
   } else {
     expect parse(line) fails :bad

@@ -2,7 +2,7 @@
 // waits for the disk or for a writer. A restart ends them all, along with their connections.
 import server/saved_state
 import ./mending
-import ./notes { Key, Note, Version, VersionId }
+import ./notes { Key, Note, Number, Version }
 import ./pins { Pin, Pins, ReadId }
 import ./refusal { Refusal }
 import ./room { PinRoom }
@@ -85,16 +85,19 @@ pub spec fn pin_for(found: Frozen<Version>?, expires: MonotonicTime) -> Pin {
 // `found` is its first read of the record. It may present a newer version, from a second GET.
 pub proof fn fetches_are_needed(
   gathered: [Note],
-  id: VersionId,
+  key: Key,
+  number: Number,
   found: Frozen<Version>?,
   open_read: OpenRead,
   pins: Pins,
   now: MonotonicTime,
 ) {
   require notes.has_one_note_each(gathered)
-  require pins.pin_of(open_read.id, id.key) == pin_for(found, open_read.expires)
-  require any seen in gathered { seen.key == id.key and seen.number >= (found?.number else 0) }
+  require pins.pin_of(open_read.id, key) == pin_for(found, open_read.expires)
+  require any seen in gathered { seen.key == key and seen.number >= (found?.number else 0) }
   require now < open_read.expires
 
-  claim if mending.versions_to_fetch(gathered).has(id) { pins.is_needed(id, now) }
+  claim if mending.versions_to_fetch(gathered).has((key, number)) {
+    pins.is_needed((key, number), now)
+  }
 }

@@ -108,11 +108,11 @@ pub proof fn stays_unneeded(
   require state.is_valid() and state.is_superseded(id) and not pins.is_needed(id, now)
   require now <= later
   require every read_id: ReadId {
-    if later_pins.pin_of(read_id, id.key) is some(pin) {
-      pins.pin_of(read_id, id.key) == pin or any later_state: State {
+    if later_pins.pin_of(read_id, id.0) is some(pin) {
+      pins.pin_of(read_id, id.0) == pin or any later_state: State {
         later_state.is_valid()
           and later_state.is_as_new_as(state)
-          and pin == reads.pin_for(later_state.first_read(id.key), pin.expires)
+          and pin == reads.pin_for(later_state.first_read(id.0), pin.expires)
       }
     } else {
       true

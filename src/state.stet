@@ -9,7 +9,7 @@ import ./notes { Based, Key, Number, Version, VersionId }
 import ./refusal { Refusal }
 import ./status { Status }
 
-type Stage<Row: Copy + Owned = ()> = store.Table<(Key, Number), Row>
+type IdTable<Row: Copy + Owned = ()> = store.Table<VersionId, Row>
 
 // `since` is none if an earlier build prepared the version, since those kept no times.
 data Prepared { since: Moment? }
@@ -33,25 +33,25 @@ Record is store.Row {
 type Turn = Int
 data ByTurn { turn: store.Index<Turn> }
 
-ByTurn is store.Indexes<(Key, Number), Turn> {
-  fn add_keys(edit self, _place: (Key, Number), turn: Turn) { @turn.add(turn) }
+ByTurn is store.Indexes<VersionId, Turn> {
+  fn add_keys(edit self, _id: VersionId, turn: Turn) { @turn.add(turn) }
 }
 
 // A full shard may have no room to copy a value. So each version is Frozen, and a lookup shares it.
 // The store still copies any row that's put, so it stays where it is while its id changes stage.
 pub type State {
-  versions: store.Table<(Key, Number), Frozen<Version>> = store.Table(),
-  prepared_ids: Stage<Prepared> = store.Table(),
+  versions: IdTable<Frozen<Version>> = store.Table(),
+  prepared_ids: IdTable<Prepared> = store.Table(),
   records: store.Table<Key, Record> = store.Table(),
-  superseded_ids: Stage = store.Table(),
-  retired_ids: store.Table<(Key, Number), Turn, store.InMemory, ByTurn> = store.Table(),
+  superseded_ids: IdTable = store.Table(),
+  retired_ids: store.Table<VersionId, Turn, store.InMemory, ByTurn> = store.Table(),
   next_turn: Turn = 0,
   pub first_start: Moment? = none,  // of a build that keeps times
-  aborted_ids: Stage = store.Table(),
+  aborted_ids: IdTable = store.Table(),
   aborts_while_full: Int = 0,  // of versions never seen, since there was last room for a new id
 
   // Earlier builds saved each version in its stage's table. These are emptied at startup.
-  old_prepared: store.Table<(Key, Number), Version> = store.Table(),
+  old_prepared: IdTable<Version> = store.Table(),
   old_current: store.Table<Key, Version> = store.Table(),
 }
 
@@ -128,14 +128,11 @@ pub State is saved_state.Stored {
 }
 
 fn has_one_stage_each(before: State, after: State) -> Bool {
-  after.versions.all_changes(before.versions, (place, _, _) => after.is_staged(place))
-    and after.prepared_ids.all_changes(before.prepared_ids, (place, _, _) => after.is_staged(place))
-    and after.superseded_ids.all_changes(
-      before.superseded_ids,
-      (place, _, _) => after.is_staged(place),
-    )
-    and after.aborted_ids.all_changes(before.aborted_ids, (place, _, _) => after.is_staged(place))
-    and after.retired_ids.all_changes(before.retired_ids, (place, _, _) => after.is_staged(place))
+  after.versions.all_changes(before.versions, (id, _, _) => after.is_staged(id))
+    and after.prepared_ids.all_changes(before.prepared_ids, (id, _, _) => after.is_staged(id))
+    and after.superseded_ids.all_changes(before.superseded_ids, (id, _, _) => after.is_staged(id))
+    and after.aborted_ids.all_changes(before.aborted_ids, (id, _, _) => after.is_staged(id))
+    and after.retired_ids.all_changes(before.retired_ids, (id, _, _) => after.is_staged(id))
     and after.records.all_changes(
       before.records,
       (key, _, now) => after.is_staged((key, now?.current else 0)),
@@ -144,28 +141,25 @@ fn has_one_stage_each(before: State, after: State) -> Bool {
 
 // A version that's held is at one stage, and any other is at none. No version is more than one of
 // held, retired and aborted.
-fn State.is_staged(self, place: (Key, Number)) -> Bool {
-  stages = [
-    @prepared_ids.has(place),
-    @records.get(place.0)?.current == place.1,
-    @superseded_ids.has(place),
-  ]
-  is_held = @versions.has(place)
+fn State.is_staged(self, id: VersionId) -> Bool {
+  (key, number) = id
+  stages = [@prepared_ids.has(id), @records.get(key)?.current == number, @superseded_ids.has(id)]
+  is_held = @versions.has(id)
   stages.count(is_at_stage => is_at_stage) == (if is_held { 1 } else { 0 })
-    and [is_held, @retired_ids.has(place), @aborted_ids.has(place)].count(is_so => is_so) <= 1
+    and [is_held, @retired_ids.has(id), @aborted_ids.has(id)].count(is_so => is_so) <= 1
 }
 
 // What the rules add up to for the whole store. It's true of a new one, and after every change.
 pub spec fn State.is_valid(self) -> Bool {
-  every place: (Key, Number) {
-    (key, number) = place
-    is_prepared = @prepared_ids.row(place) is not none
+  every id: VersionId {
+    (key, number) = id
+    is_prepared = @prepared_ids.row(id) is not none
     is_current = @records.row(key)?.current == number
-    is_superseded = @superseded_ids.row(place) is not none
-    is_retired = @retired_ids.row(place) is not none
-    is_aborted = @aborted_ids.row(place) is not none
+    is_superseded = @superseded_ids.row(id) is not none
+    is_retired = @retired_ids.row(id) is not none
+    is_aborted = @aborted_ids.row(id) is not none
     current = @records.row(key)?.current else 0
-    (if @versions.row(place) is some(version) {
+    (if @versions.row(id) is some(version) {
       version.number == number
         and (is_prepared or is_current or is_superseded)
         and not (is_retired or is_aborted)
@@ -213,9 +207,7 @@ pub fn State.first_read(self, key: Key) -> Frozen<Version>? {
   claim if @is_valid() { (result?.number else 0) == @current_number(key) }
 
   // It's never one that's only prepared.
-  claim if @is_valid() and result is some(version) {
-    not @is_pending(VersionId { key, number: version.number })
-  }
+  claim if @is_valid() and result is some(version) { not @is_pending((key, version.number)) }
 
   @versions.get((key, try @records.get(key)?.current))
 }
@@ -223,15 +215,15 @@ pub fn State.first_read(self, key: Key) -> Frozen<Version>? {
 // Returns the version with that number, at whatever stage it is.
 pub fn State.fetch(self, id: VersionId) -> Frozen<Version>? {
   // It finds every version that the shard holds, and never gives another in its place.
-  claim result == @versions.row((id.key, id.number))
+  claim result == @versions.row(id)
   claim if @is_valid() {
     (result is not none)
-      == (@is_pending(id) or @is_superseded(id) or @records.row(id.key)?.current == id.number)
+      == (@is_pending(id) or @is_superseded(id) or @records.row(id.0)?.current == id.1)
   }
 
-  claim if @is_valid() and result is some(version) { version.number == id.number }
+  claim if @is_valid() and result is some(version) { version.number == id.1 }
 
-  @versions.get((id.key, id.number))
+  @versions.get(id)
 }
 
 pub fn State.held_count(self) -> Size { @versions.size() }
@@ -240,12 +232,12 @@ pub fn State.held_count(self) -> Size { @versions.size() }
 pub fn State.unsettled_count(self) -> Int { @prepared_ids.size() + @superseded_ids.size() }
 
 pub fn State.status(self, id: VersionId) -> Status {
-  place = (id.key, id.number)
-  if @prepared_ids.has(place) { return :prepared }
-  if @versions.has(place) { return :committed }
-  if @aborted_ids.has(place) { return :aborted }
-  if @retired_ids.has(place) { return :committed }
-  if id.number < @forgotten_below(id.key) { :forgotten } else { :unseen }
+  if @prepared_ids.has(id) { return :prepared }
+  if @versions.has(id) { return :committed }
+  if @aborted_ids.has(id) { return :aborted }
+  if @retired_ids.has(id) { return :committed }
+  (key, number) = id
+  if number < @forgotten_below(key) { :forgotten } else { :unseen }
 }
 
 // Returns the whole seconds since a pending version was first prepared, and none for any other.
@@ -253,7 +245,7 @@ pub fn State.age(self, id: VersionId, now: Moment) -> Int? {
   claim (result is not none) == (@status(id) == :prepared)
   claim (result else 0) >= 0
 
-  @age_of(try @prepared_ids.get((id.key, id.number)), now)
+  @age_of(try @prepared_ids.get(id), now)
 }
 
 // The clock may have been set back since the prepare.
@@ -269,13 +261,11 @@ spec fn State.differs_only_in(self, before: State, id: VersionId) -> Bool {
   every other: VersionId { other == id or @status(other) == before.status(other) }
 }
 
-spec fn State.is_pending(self, id: VersionId) -> Bool {
-  @prepared_ids.row((id.key, id.number)) is not none
-}
+spec fn State.is_pending(self, id: VersionId) -> Bool { @prepared_ids.row(id) is not none }
 
 // Repeating a prepare changes nothing, even after its version has been committed or retired.
 pub fn State.prepare(edit self, key: Key, version: Version, now: Moment) fails Refusal {
-  spec id = VersionId { key, number: version.number }
+  spec id = (key, version.number)
   spec was = (old self).status(id)
 
   // A prepared version stays out of first reads, but can be fetched by number.
@@ -315,13 +305,13 @@ pub fn State.prepare(edit self, key: Key, version: Version, now: Moment) fails R
 
   claim every other: VersionId { other == id or @fetch(other) == (old self).fetch(other) }
 
-  place = (key, version.number)
-  match @status(VersionId { key, number: version.number }) {
+  id = (key, version.number)
+  match @status(id) {
     :unseen => {
-      @versions.insert(place, Frozen.of(version))
-      @prepared_ids.put(place, Prepared { since: now })
+      @versions.insert(id, Frozen.of(version))
+      @prepared_ids.put(id, Prepared { since: now })
     }
-    :prepared | :committed => if @versions.get(place) is some(held)
+    :prepared | :committed => if @versions.get(id) is some(held)
         and held.read(it => it != version) {
       fail Refusal.conflict
     }
@@ -333,25 +323,26 @@ pub fn State.prepare(edit self, key: Key, version: Version, now: Moment) fails R
 // Returns the number that the record is at afterward. A commit that has succeeded is safe to repeat
 // however late, even once its version is forgotten.
 pub fn State.commit(edit self, id: VersionId) -> Number fails Refusal {
-  spec was_at = (old self).current_number(id.key)
+  spec key = id.0
+  spec number = id.1
+  spec was_at = (old self).current_number(key)
   spec was = (old self).status(id)
 
   // The record moves to this version if it's newer, and otherwise stays as it was.
   claim succeeds == (was is :prepared | :committed | :forgotten)
-  claim if was == :prepared and id.number > was_at {
-    @first_read(id.key) == (old self).fetch(id)
+  claim if was == :prepared and number > was_at {
+    @first_read(key) == (old self).fetch(id)
   } else {
-    @first_read(id.key) == (old self).first_read(id.key)
+    @first_read(key) == (old self).first_read(key)
   }
 
   claim every other: Key {
-    other == id.key or @first_read(other) == (old self).first_read(other)
+    other == key or @first_read(other) == (old self).first_read(other)
   }
 
   // However late or often it arrives, it's answered with the number that a first read now gets.
   claim if succeeds {
-    result == @current_number(id.key)
-      and (not (old self).is_valid() or result == max(was_at, id.number))
+    result == @current_number(key) and (not (old self).is_valid() or result == max(was_at, number))
   } else {
     (if was == :aborted { fails :aborted } else { fails :missing }) and identical(self, old self)
   }
@@ -372,24 +363,25 @@ pub fn State.commit(edit self, id: VersionId) -> Number fails Refusal {
 
   match @status(id) {
     :prepared => @commit_prepared(id)
-    :committed | :forgotten => @current_number(id.key)
+    :committed | :forgotten => @current_number(id.0)
     :aborted => fail Refusal.aborted
     :unseen => fail Refusal.missing
   }
 }
 
 fn State.commit_prepared(edit self, id: VersionId) -> Number {
-  current_number = @current_number(id.key)
-  if id.number == current_number { return current_number }
-  @prepared_ids.remove((id.key, id.number))
-  if id.number < current_number {
-    @superseded_ids.put((id.key, id.number), ())
+  (key, number) = id
+  current_number = @current_number(key)
+  if number == current_number { return current_number }
+  @prepared_ids.remove(id)
+  if number < current_number {
+    @superseded_ids.put(id, ())
     return current_number
   }
 
-  if @records.has(id.key) { @superseded_ids.put((id.key, current_number), ()) }
-  @records.put(id.key, Record { current: id.number, forgotten_below: @forgotten_below(id.key) })
-  id.number
+  if @records.has(key) { @superseded_ids.put((key, current_number), ()) }
+  @records.put(key, Record { current: number, forgotten_below: @forgotten_below(key) })
+  number
 }
 
 // `changed` isn't a failure, or the store wouldn't save its abort.
@@ -398,12 +390,14 @@ pub type Outcome = committed(current: Number) | changed
 // Commits a prepared lead if its record is still at the base, and otherwise aborts it. A version
 // that's already committed stays so, which makes this safe to repeat.
 pub fn State.commit_based(edit self, based: Based) -> Outcome fails Refusal {
+  spec key = based.id.0
+  spec number = based.id.1
   spec was = (old self).status(based.id)
-  spec was_at = (old self).current_number(based.id.key)
+  spec was_at = (old self).current_number(key)
 
   claim match was {
     :prepared if not (old self).leads_its_update(based.id) => fails :bad
-    :prepared if was_at == based.base => succeeds and result == :committed(based.id.number)
+    :prepared if was_at == based.base => succeeds and result == :committed(number)
     :prepared => succeeds and result == :changed
     :committed => succeeds and result == :committed(was_at)
     :aborted => fails :aborted
@@ -419,11 +413,11 @@ pub fn State.commit_based(edit self, based: Based) -> Outcome fails Refusal {
 
   // No write is lost: the only version that it can replace is the one that its writer read.
   claim if (old self).is_valid() {
-    every key: Key {
-      if succeeds and key == based.id.key and was == :prepared and was_at == based.base {
-        @first_read(key) == (old self).fetch(based.id) and @current_number(key) == based.id.number
+    every any_key: Key {
+      if succeeds and any_key == key and was == :prepared and was_at == based.base {
+        @first_read(key) == (old self).fetch(based.id) and @current_number(key) == number
       } else {
-        @first_read(key) == (old self).first_read(key)
+        @first_read(any_key) == (old self).first_read(any_key)
       }
     }
   }
@@ -438,12 +432,12 @@ pub fn State.commit_based(edit self, based: Based) -> Outcome fails Refusal {
   Based { id, base } = based
   match @status(id) {
     :prepared if not @is_lead(id) => fail Refusal.bad  // Its lead may go either way.
-    :prepared if @current_number(id.key) == base => :committed(@commit_prepared(id))
+    :prepared if @current_number(id.0) == base => :committed(@commit_prepared(id))
     :prepared => {
       @abort_prepared(id)
       :changed
     }
-    :committed => :committed(@current_number(id.key))
+    :committed => :committed(@current_number(id.0))
     :aborted => fail Refusal.aborted
     :forgotten => fail Refusal.forgotten  // It may never have arrived, and a rival had this base.
     :unseen => fail Refusal.missing
@@ -451,13 +445,14 @@ pub fn State.commit_based(edit self, based: Based) -> Outcome fails Refusal {
 }
 
 spec fn State.leads_its_update(self, id: VersionId) -> Bool {
-  @versions.row((id.key, id.number)) is some(version)
-    and not any other in version.others { other < id.key }
+  (key, _) = id
+  @versions.row(id) is some(version) and not any other in version.others { other < key }
 }
 
 // An update's lead is its record whose key is first in byte order.
 fn State.is_lead(self, id: VersionId) -> Bool {
-  @fetch(id) is some(held) and held.read(version => version.others.all(other => id.key <= other))
+  (key, _) = id
+  @fetch(id) is some(held) and held.read(version => version.others.all(other => key <= other))
 }
 
 // Once one prepared version has been committed with a base, no other can be, in any later state.
@@ -470,7 +465,7 @@ pub fn a_base_has_one_winner(
   claim if succeeds { result }
 
   spec are_rivals = state.is_valid()
-    and (first.id.key, first.base) == (second.id.key, second.base)
+    and (first.id.0, first.base) == (second.id.0, second.base)
     and state.status(first.id) is :prepared
     and later.status(second.id) is :prepared
   first_outcome = state.commit_based(first)
@@ -485,7 +480,7 @@ pub fn a_base_has_one_winner(
 pub proof fn an_aborted_version_is_never_read(id: VersionId, state: State, later: State) {
   require state.status(id) is :aborted and later.is_valid() and later.keeps_word_of(state)
 
-  claim later.first_read(id.key)?.number != id.number
+  claim later.first_read(id.0)?.number != id.1
 }
 
 // Gives a version up for good, even if its prepare hasn't arrived yet.
@@ -502,13 +497,13 @@ pub fn State.abort(edit self, id: VersionId) fails Refusal {
 
   // Only a prepared version is dropped, so nothing that a first read has shown is lost.
   claim identical(@records, old @records) and identical(@superseded_ids, old @superseded_ids)
-  claim not @prepared_ids.has((id.key, id.number))
-  claim @prepared_ids.differs_only_at(old @prepared_ids, (id.key, id.number))
-  claim @versions.differs_only_at(old @versions, (id.key, id.number))
+  claim not @prepared_ids.has(id)
+  claim @prepared_ids.differs_only_at(old @prepared_ids, id)
+  claim @versions.differs_only_at(old @versions, id)
   claim @fetch(id) == if succeeds { none } else { (old self).fetch(id) }
 
   match @status(id) {
-    :unseen => @aborted_ids.put((id.key, id.number), ())
+    :unseen => @aborted_ids.put(id, ())
     :prepared => @abort_prepared(id)
     :aborted => {}
     :committed => fail Refusal.committed
@@ -517,10 +512,9 @@ pub fn State.abort(edit self, id: VersionId) fails Refusal {
 }
 
 fn State.abort_prepared(edit self, id: VersionId) {
-  place = (id.key, id.number)
-  @prepared_ids.remove(place)
-  @versions.remove(place)
-  @aborted_ids.put(place, ())
+  @prepared_ids.remove(id)
+  @versions.remove(id)
+  @aborted_ids.put(id, ())
 }
 
 // Full shards can only free each other if each will abort the leads that never reached it. Those
@@ -566,13 +560,13 @@ pub fn State.stale_after(
   }
 
   var walk = @prepared_ids.all(), page = List<VersionId>()
-  if last is some(id) { walk = walk.after((id.key, id.number)) }
+  if last is some(id) { walk = walk.after(id) }
   for row in take walk {
     invariant page.size < limit
     invariant every id in page { @is_stale(id, min_age, now) and follows(id, last) }
     invariant every i in 1..page.size { follows(page[i], page[i - 1]) }
     invariant every id: VersionId {
-      if _rest.rows_left().get((id.key, id.number)) is not none {
+      if _rest.rows_left().get(id) is not none {
         follows(id, last) and follows(id, page.last())
       } else {
         not (@is_stale(id, min_age, now) and follows(id, last)) or page.has(id)
@@ -580,8 +574,7 @@ pub fn State.stale_after(
     }
 
     if @age_of(row.value(), now) < min_age { continue }
-    (key, number) = row.key()
-    page.push(VersionId { key, number })
+    page.push(row.key())
     if page.size == limit { break }
   }
 
@@ -589,14 +582,12 @@ pub fn State.stale_after(
 }
 
 spec fn State.is_stale(self, id: VersionId, min_age: Int, now: Moment) -> Bool {
-  @prepared_ids.row((id.key, id.number)) is some(prepared) and @age_of(prepared, now) >= min_age
+  @prepared_ids.row(id) is some(prepared) and @age_of(prepared, now) >= min_age
 }
 
 // ## Retiring
 
-pub spec fn State.is_superseded(self, id: VersionId) -> Bool {
-  @superseded_ids.row((id.key, id.number)) is not none
-}
+pub spec fn State.is_superseded(self, id: VersionId) -> Bool { @superseded_ids.row(id) is not none }
 
 pub fn State.superseded_after(self, last: VersionId?, limit: PageSize) -> List<VersionId> {
   claim is_page(result, @superseded_ids, last, limit)
@@ -615,10 +606,10 @@ pub fn State.retire(edit self, ids: [VersionId]) {
   }
 
   for id in ids {
-    if @superseded_ids.has((id.key, id.number)) {
-      @superseded_ids.remove((id.key, id.number))
-      @versions.remove((id.key, id.number))
-      @retired_ids.put((id.key, id.number), @next_turn)
+    if @superseded_ids.has(id) {
+      @superseded_ids.remove(id)
+      @versions.remove(id)
+      @retired_ids.put(id, @next_turn)
       @next_turn += 1
     }
   }
@@ -626,13 +617,12 @@ pub fn State.retire(edit self, ids: [VersionId]) {
 
 // The listed versions that were superseded are gone, and the rest are as they were.
 spec fn State.has_retired(self, ids: [VersionId], before: State) -> Bool {
-  every place: (Key, Number) {
-    id = VersionId { key: place.0, number: place.1 }
+  every id: VersionId {
     if ids.has(id) and before.is_superseded(id) {
-      @superseded_ids.row(place) is none and @versions.row(place) is none
+      @superseded_ids.row(id) is none and @versions.row(id) is none
     } else {
-      identical(@superseded_ids.row(place), before.superseded_ids.row(place))
-        and identical(@versions.row(place), before.versions.row(place))
+      identical(@superseded_ids.row(id), before.superseded_ids.row(id))
+        and identical(@versions.row(id), before.versions.row(id))
     }
   }
 }
@@ -645,20 +635,20 @@ pub fn State.remembered_count(self) -> Size { @retired_ids.size() }
 pub fn State.forget_oldest(edit self, count: Size) {
   claim @has_forgotten((old self).retired_first(count), old self)
 
-  places = @retired_first(count)
-  for at, (key, number) in places {
-    invariant @has_forgotten(places[..at], old self)
+  ids = @retired_first(count)
+  for at, (key, number) in ids {
+    invariant @has_forgotten(ids[..at], old self)
 
     @retired_ids.remove((key, number))
     @forget_below(key, number + 1)
   }
 }
 
-fn State.retired_first(self, count: Size) -> List<(Key, Number)> {
+fn State.retired_first(self, count: Size) -> List<VersionId> {
   claim result.size <= count
-  claim every place in result { @retired_ids.row(place) is not none }
-  claim every place: (Key, Number) {
-    if @retired_ids.row(place) is some(turn) and not result.has(place) {
+  claim every id in result { @retired_ids.row(id) is not none }
+  claim every id: VersionId {
+    if @retired_ids.row(id) is some(turn) and not result.has(id) {
       result.size == count and every first in result { (@retired_ids.row(first) else turn) <= turn }
     }
   }
@@ -673,17 +663,16 @@ fn State.forget_below(edit self, key: Key, number: Number) {
 
 // Just these versions are no longer remembered. Each record has forgotten the numbers up to the
 // highest of them, and no more than that or what it had already. Nothing else has changed.
-spec fn State.has_forgotten(self, places: [(Key, Number)], before: State) -> Bool {
+spec fn State.has_forgotten(self, ids: [VersionId], before: State) -> Bool {
   identical(self, State { ..before, records: @records, retired_ids: @retired_ids })
-    and (every place: (Key, Number) {
-      @retired_ids.row(place)
-        == if places.has(place) { none } else { before.retired_ids.row(place) }
+    and (every id: VersionId {
+      @retired_ids.row(id) == if ids.has(id) { none } else { before.retired_ids.row(id) }
     })
-    and (every (key, number) in places { number < @forgotten_below(key) })
+    and (every (key, number) in ids { number < @forgotten_below(key) })
     and every key: Key {
       (now, was) = (@forgotten_below(key), before.forgotten_below(key))
       @records.row(key)?.current == before.records.row(key)?.current
-        and (now == was or (now > was and places.has((key, now - 1))))
+        and (now == was or (now > was and ids.has((key, now - 1))))
     }
 }
 
@@ -693,24 +682,22 @@ pub type PageSize = Int where 1 <= it <= 1 << 30
 
 // Ids are in order of key and then number, and every one follows none.
 spec fn follows(id: VersionId, last: VersionId?) -> Bool {
-  if last is some(earlier) { (earlier.key, earlier.number) < (id.key, id.number) } else { true }
+  if last is some(earlier) { earlier < id } else { true }
 }
 
-// A page has the stage's next ids after `last`, in order. It leaves one out only if it's full and
+// A page has the table's next ids after `last`, in order. It leaves one out only if it's full and
 // that one follows all of it, so going on from the end of each page misses nothing.
 spec fn is_page<Row: Copy + Owned>(
   page: [VersionId],
-  stage: Stage<Row>,
+  ids: IdTable<Row>,
   last: VersionId?,
   limit: Int,
 ) -> Bool {
   page.size <= limit
-    and (every id in page {
-      stage.row((id.key, id.number)) is not none and follows(id, last)
-    })
+    and (every id in page { ids.row(id) is not none and follows(id, last) })
     and (every i in 1..page.size { follows(page[i], page[i - 1]) })
     and every id: VersionId {
-      if stage.row((id.key, id.number)) is not none and follows(id, last) {
+      if ids.row(id) is not none and follows(id, last) {
         page.has(id) or (page.size == limit and follows(id, page.last()))
       } else {
         true
@@ -719,15 +706,15 @@ spec fn is_page<Row: Copy + Owned>(
 }
 
 fn ids_after<Row: Copy + Owned>(
-  stage: Stage<Row>,
+  ids: IdTable<Row>,
   last: VersionId?,
   limit: PageSize,
 ) -> List<VersionId> {
-  claim is_page(result, stage, last, limit)
+  claim is_page(result, ids, last, limit)
 
-  var walk = stage.all()
-  if last is some(id) { walk = walk.after((id.key, id.number)) }
-  walk.limit(limit).keys().map(((key, number)) => VersionId { key, number })
+  var walk = ids.all()
+  if last is some(id) { walk = walk.after(id) }
+  walk.limit(limit).keys()
 }
 
 // ## Data that earlier builds saved
@@ -750,31 +737,32 @@ pub fn State.move_old_versions(edit self, count: Size, max_bytes: Int, first_sta
 fn State.move_old_version(edit self, first_start: Moment) -> Version? fails Refusal {
   claim if succeeds { @has_only_gained(old self) }
 
-  if @old_prepared.all().limit(1).to_list().first() is some((place, version)) {
-    @old_prepared.remove(place)
-    @prepare(place.0, version, first_start)
+  if @old_prepared.all().limit(1).to_list().first() is some((id, version)) {
+    @old_prepared.remove(id)
+    @prepare(id.0, version, first_start)
     return version
   }
 
   (key, version) = try @old_current.all().limit(1).to_list().first()
   @old_current.remove(key)
   @prepare(key, version, first_start)
-  @forget_below(key, @commit(VersionId { key, number: version.number }))
+  @forget_below(key, @commit((key, version.number)))
   version
 }
 
 // What any run of moves keeps to, which is enough for the store's rules.
 spec fn State.has_only_gained(self, before: State) -> Bool {
   identical(@aborted_ids, before.aborted_ids)
-    and (every place: (Key, Number) {
-      identical(@versions.row(place), before.versions.row(place))
-        or (before.versions.row(place) is none and @versions.row(place)?.number == place.1)
+    and (every id: VersionId {
+      identical(@versions.row(id), before.versions.row(id))
+        or (before.versions.row(id) is none and @versions.row(id)?.number == id.1)
     })
-    and (every place: (Key, Number) {
-      if before.superseded_ids.row(place) is none {
-        @superseded_ids.row(place) is none or place.1 < @current_number(place.0)
+    and (every id: VersionId {
+      (key, number) = id
+      if before.superseded_ids.row(id) is none {
+        @superseded_ids.row(id) is none or number < @current_number(key)
       } else {
-        @superseded_ids.row(place) is not none
+        @superseded_ids.row(id) is not none
       }
     })
     and (every key: Key {

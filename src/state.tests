@@ -8,8 +8,8 @@ fn record_at(current: Number) -> Record { Record { current, forgotten_below: 2 }
 fn rule_broken_by(make_edit: fn(edit State) fails Refusal) -> Text? {
   var before = State.new()
   for number in [2, 3] { before.prepare("a", version(number), Moment.epoch()) }
-  _ = before.commit(VersionId { key: "a", number: 2 })
-  before.abort(VersionId { key: "a", number: 9 })
+  _ = before.commit(("a", 2))
+  before.abort(("a", 9))
   before.records.put("a", Record { current: 2, forgotten_below: 2 })
 
   var after = copy before, tx = saved_state.fake_tx("", Moment.epoch())
@@ -20,7 +20,7 @@ fn rule_broken_by(make_edit: fn(edit State) fails Refusal) -> Text? {
 
 test "a record can only move forward" {
   rule = "a record only moves forward"
-  expect rule_broken_by(state => { _ = state.commit(VersionId { key: "a", number: 3 }) }) is none
+  expect rule_broken_by(state => { _ = state.commit(("a", 3)) }) is none
   expect rule_broken_by(state => state.records.put("a", record_at(1))) == rule
   expect rule_broken_by(state => state.records.remove("a")) == rule
 }
@@ -79,7 +79,7 @@ test "a version and its stage can't outlast each other" {
 }
 
 test "an abort can't be undone, and its version can't be held" {
-  expect rule_broken_by(state => state.abort(VersionId { key: "a", number: each(3, 4) })) is none
+  expect rule_broken_by(state => state.abort(("a", each(3, 4)))) is none
   expect rule_broken_by(state => state.aborted_ids.remove(("a", 9)))
     == "an abort is remembered for good"
   expect rule_broken_by(state => state.aborted_ids.put(("a", each(2, 3)), ())) == stage_rule
@@ -99,23 +99,24 @@ test "superseded versions are listed a page at a time" {
   for key in ["b", "a"] {
     for number in [9, 10, 11] {
       state.prepare(key, version(number), Moment.epoch())
-      _ = state.commit(VersionId { key, number })
+      _ = state.commit((key, number))
     }
   }
 
   page = state.superseded_after(none, 3)
-  expect page.map(id => "{id.key}@{id.number}") == ["a@9", "a@10", "b@9"]
-  expect state.superseded_after(page.last(), 3) == [VersionId { key: "b", number: 10 }]
+  expect page == [("a", 9), ("a", 10), ("b", 9)]
+  expect state.superseded_after(page.last(), 3) == [("b", 10)]
 }
 
 test "a fetch gets the version with that number, at any stage" {
   var state = State.new()
   for number in [1, 3, 2, 5] { state.prepare("a", version(number), Moment.epoch()) }
-  for number in [1, 3] { _ = state.commit(VersionId { key: "a", number }) }
+  for number in [1, 3] { _ = state.commit(("a", number)) }
 
-  id = VersionId { key: each("a", "b"), number: each(0..7) }
-  held = if id.key == "a" and [1, 2, 3, 5].has(id.number) { some(version(id.number)) } else { none }
-  expect state.fetch(id)?.into_owned() == held
+  key: Key = each("a", "b")
+  asked = each(0..7)
+  held = if key == "a" and [1, 2, 3, 5].has(asked) { some(version(asked)) } else { none }
+  expect state.fetch((key, asked))?.into_owned() == held
 }
 
 type TinyPage = Int where 1 <= it <= 3
@@ -126,7 +127,7 @@ test "pages list each pending version once, even if it's aborted before the next
   limit: TinyPage,
 ) {
   keys: List<Key> = ["a", "a-", "a/1", "B"]
-  var state = State.new(), pending = Set<(Key, Number)>()
+  var state = State.new(), pending = Set<VersionId>()
   for at, n in numbers {
     (key, number) = (keys[at % keys.size], Int(n) + 1)
     state.prepare(key, version(number), Moment.epoch())
@@ -140,7 +141,7 @@ test "pages list each pending version once, even if it's aborted before the next
     listed.append(page)
   }
 
-  expect listed.map(id => (id.key, id.number)) == pending.keys().sorted()
+  expect listed == pending.keys().sorted()
 }
 
 test "old versions are all moved, in batches that keep to their limits" {
@@ -154,7 +155,7 @@ test "old versions are all moved, in batches that keep to their limits" {
     expect state.old_version_count() == max(left - batch_size, 0)
   }
 
-  expect List.filled_by(4, i => state.status(VersionId { key: "a", number: i + 1 }))
+  expect List.filled_by(4, i => state.status(("a", i + 1)))
     == [:forgotten, :prepared, :committed, :prepared]
   for key in ["a", "b", "c"] { expect state.first_read(key)?.into_owned() == version(3) }
 }

@@ -103,9 +103,9 @@ fn save(request: Write) -> Text {
   claim if succeeds {
     match request {
       :prepare(_, _) => State.prepare returned _
-      :commit(id) => any State.commit(_, _) returned number { result == "OK {id.key}@{number}" }
+      :commit((key, _)) => any State.commit(_, _) returned number { result == "OK {key}@{number}" }
       :commit_based(based) => any State.commit_based(_, _) returned outcome {
-        (outcome is :committed(number) and result == "OK {based.id.key}@{number}")
+        (outcome is :committed(number) and result == "OK {based.id.0}@{number}")
           or (outcome is :changed and result == "ERR changed")
       }
       :abort(_) => State.abort returned _
@@ -122,7 +122,7 @@ fn save(request: Write) -> Text {
     :prepare(key, version) => {
       has_room = room.has_room_for_new_id()
       database.change(rules.no_caller(), (state, _) => {
-        is_new = state.status(VersionId { key, number: version.number }) is :unseen
+        is_new = state.status((key, version.number)) is :unseen
         if is_new { state.admit(:prepared, has_room) }
 
         // After the clock is set back, `tx.now` stands still, which would make this age too low.
@@ -137,7 +137,7 @@ fn save(request: Write) -> Text {
         state.commit(id)
       })
 
-      "OK {id.key}@{number}"
+      "OK {id.0}@{number}"
     }
     :commit_based(based) => {
       outcome = database.change(rules.no_caller(), (state, tx) => {
@@ -145,7 +145,7 @@ fn save(request: Write) -> Text {
         state.commit_based(based)
       })
 
-      if outcome is :committed(number) { "OK {based.id.key}@{number}" } else { "ERR changed" }
+      if outcome is :committed(number) { "OK {based.id.0}@{number}" } else { "ERR changed" }
     }
     :abort(id) => {
       has_room = room.has_room_for_new_id()
@@ -184,7 +184,7 @@ fn answer(request: Query, edit open_read: OpenRead?) -> Reply {
       version_reply(key, current_read.get(key))
     }
     :check(gathered) => :line(protocol.check_reply(mending.versions_to_fetch(gathered)))
-    :fetch(id) => version_reply(id.key, database.state().fetch(id) else fail Refusal.missing)
+    :fetch(id) => version_reply(id.0, database.state().fetch(id) else fail Refusal.missing)
     :close => {
       open_read = none
       :line("OK")

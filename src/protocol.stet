@@ -6,6 +6,8 @@ import ./status { Status }
 // The longest request is a CHECK of 1,000 notes, which are about 10 KB each at their largest.
 pub const max_line_size = 10 << 20
 
+// ## Requests
+
 pub type Request = write(Write) | query(Query)
 
 pub type Write =
@@ -130,6 +132,19 @@ fn parse_held_id(word: Str) -> VersionId {
 
 fn parse_key(word: Str) -> Key { Key.of(word) else fail Refusal.bad }
 
+// ## Replies
+
+pub const ok_reply = "OK"
+pub const changed_reply = "ERR changed"
+pub const down_reply = "ERR down"
+pub const busy_reply = "ERR busy"
+pub const too_long_reply = "ERR too_long"
+
+pub fn refusal_reply(reason: Refusal) -> Text { "ERR {reason.name}" }
+
+// `current` is the number that the record is at after the commit.
+pub fn commit_reply(key: Key, current: Number) -> Text { "OK {key}@{current}" }
+
 // The version's note, and then its value. A record with no version has just a note.
 pub fn version_reply(key: Key, found: Version?) -> Text {
   version = found else return "OK {key}@0"
@@ -146,7 +161,8 @@ pub fn check_reply(to_fetch: [VersionId]) -> Text {
   if to_fetch.is_empty() { "OK whole" } else { "OK torn{words_for(to_fetch)}" }
 }
 
-pub fn pending_reply(prepared: [VersionId]) -> Text { "OK{words_for(prepared)}" }
+// This answers PENDING and STALE.
+pub fn page_reply(page: [VersionId]) -> Text { "OK{words_for(page)}" }
 
 // Only a prepared version has an age.
 pub fn status_reply(status: Status, age: Int?) -> Text {

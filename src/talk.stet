@@ -13,7 +13,7 @@ import ./refusal { Refusal }
 import ./room
 import ./state { State, database }
 
-const pending_page_size = 1_000
+const ids_per_page = 1_000
 const max_copied_value_size = 16 << 10
 
 // A reply is held until its client has taken it. A long value is sent straight from the store's
@@ -39,19 +39,22 @@ pub fn handle_connection(edit connection: listener.Connection) {
   loop {
     connection.mark_idle()  // A shutdown doesn't wait for a connection that is between requests.
     line = connection.read_line(protocol.max_line_size)
-    if is_first and protocol.is_from_browser(line) { return connection.send("ERR unknown\n") }
+    if is_first and protocol.is_from_browser(line) {
+      return send(edit connection, :line(protocol.refusal_reply(:unknown)))
+    }
+
     is_first = false
 
     reply = respond(edit connection, line, edit open_read) catch e {
       match e {
         // The client may be speaking another protocol, so its later lines mustn't run as commands.
-        Refusal(:unknown) => return connection.send("ERR unknown\n")
-        Refusal(reason) => :line("ERR {reason.name}")
+        Refusal(:unknown) => return send(edit connection, :line(protocol.refusal_reply(:unknown)))
+        Refusal(reason) => :line(protocol.refusal_reply(reason))
         listener.EndReason(reason) => fail reason
         error.Error(failure) => {
           Log.line("can't save a change: {failure}")
           is_full = failure.status == 507 and failure.had_no_effect()
-          :line(if is_full { "ERR full" } else { "ERR down" })
+          :line(if is_full { protocol.refusal_reply(:full) } else { protocol.down_reply })
         }
       }
     }
@@ -72,7 +75,7 @@ fn send(edit connection: listener.Connection, take reply: Reply) {
   }
 }
 
-fn version_reply(key: Key, found: Frozen<Version>?) -> Reply {
+fn line_or_long_reply(key: Key, found: Frozen<Version>?) -> Reply {
   row = found else return :line(protocol.version_reply(key, none))
   version: Version = row
   if version.value.size > max_copied_value_size {
@@ -129,7 +132,7 @@ fn save(request: Write) -> Text {
         state.prepare(key, version, Clock.now())
       })
 
-      "OK"
+      protocol.ok_reply
     }
     :commit(id) => {
       number = database.change(rules.no_caller(), (state, tx) => {
@@ -137,7 +140,7 @@ fn save(request: Write) -> Text {
         state.commit(id)
       })
 
-      "OK {id.0}@{number}"
+      protocol.commit_reply(id.0, number)
     }
     :commit_based(based) => {
       outcome = database.change(rules.no_caller(), (state, tx) => {
@@ -145,7 +148,10 @@ fn save(request: Write) -> Text {
         state.commit_based(based)
       })
 
-      if outcome is :committed(number) { "OK {based.id.0}@{number}" } else { "ERR changed" }
+      match outcome {
+        :committed(number) => protocol.commit_reply(based.id.0, number)
+        :changed => protocol.changed_reply
+      }
     }
     :abort(id) => {
       has_room = room.has_room_for_new_id()
@@ -156,7 +162,7 @@ fn save(request: Write) -> Text {
         state.abort(id)
       })
 
-      "OK"
+      protocol.ok_reply
     }
   }
 }
@@ -166,10 +172,10 @@ fn answer(request: Query, edit open_read: OpenRead?) -> Reply {
 
   match request {
     :pending(after) =>
-      :line(protocol.pending_reply(database.state().prepared_after(after, pending_page_size)))
+      :line(protocol.page_reply(database.state().prepared_after(after, ids_per_page)))
     :stale(min_age, after) => {
-      page = database.state().stale_after(min_age, Clock.now(), after, pending_page_size)
-      :line(protocol.pending_reply(page))
+      page = database.state().stale_after(min_age, Clock.now(), after, ids_per_page)
+      :line(protocol.page_reply(page))
     }
     :status(id) => {
       state = database.state()
@@ -177,25 +183,25 @@ fn answer(request: Query, edit open_read: OpenRead?) -> Reply {
     }
     :open => {
       open_read = reads.open()
-      :line("OK")
+      :line(protocol.ok_reply)
     }
     :get(key) => {
       edit current_read = open_read else fail Refusal.not_open
-      version_reply(key, current_read.get(key))
+      line_or_long_reply(key, current_read.get(key))
     }
     :check(gathered) => :line(protocol.check_reply(mending.versions_to_fetch(gathered)))
-    :fetch(id) => version_reply(id.0, database.state().fetch(id) else fail Refusal.missing)
+    :fetch(id) => line_or_long_reply(id.0, database.state().fetch(id) else fail Refusal.missing)
     :close => {
       open_read = none
-      :line("OK")
+      :line(protocol.ok_reply)
     }
   }
 }
 
 pub fn send_goodbye(socket: net.Conn, reason: listener.EndReason) {
   match reason {
-    :full => _ = Net.write(socket, "ERR busy\n")
-    :too_long => _ = Net.write(socket, "ERR too_long\n")
+    :full => _ = Net.write(socket, "{protocol.busy_reply}\n")
+    :too_long => _ = Net.write(socket, "{protocol.too_long_reply}\n")
     :draining | :idle | :stopped(_) | :closed | :aborted => {}
   }
 }

@@ -5,7 +5,7 @@ import ./room
 import ./state { database }
 
 const report_interval = 2s
-const max_batch_size = 2_000  // The store logs a warning for each change that's much larger.
+const max_moved_at_once = 2_000  // The store logs a warning for each change that's much larger.
 const bytes_per_batched_version = 256  // A batch has fewer versions if they're larger than this.
 
 pub fn run() {
@@ -34,7 +34,7 @@ fn save_first_start() -> Moment {
 // Each batch is a change of its own, so after a crash the next start moves the rest.
 fn move_old_versions(first_start: Moment) {
   while database.state().old_version_count() > 0 {
-    count = min(room.batch_size(), max_batch_size)
+    count = min(room.batch_size(), max_moved_at_once)
     database.change(rules.no_caller(), (state, tx) => {
       tx.allow_when_full()
       state.move_old_versions(count, count * bytes_per_batched_version, first_start) catch _ {

@@ -11,10 +11,6 @@ import ./state { State, database }
 // Without a limit, one forgotten read would keep old versions forever.
 const max_read_time = 5m
 
-// Small reads go on when memory is short. Large ones would use up what's left, and then no request
-// could be served, not even one that would make room.
-const max_records_when_full = 20
-
 pub shared port SharedPins = Pins { new_read_id, add, remove, is_needed }
 
 // Dropping it closes the read and removes its pins, however its connection ends.
@@ -58,9 +54,7 @@ pub fn OpenRead.get(edit self, key: Key) -> Frozen<Version>? fails Refusal {
   if Clock.monotonic() >= @expires { fail Refusal.expired }
   if @pinned.has(key) { return database.state().first_read(key) }
   if @pinned.size == notes.max_records_per_read { fail Refusal.too_many }
-  if @pinned.size >= max_records_when_full and not room.has_room_for_large_read() {
-    fail Refusal.full
-  }
+  if not room.admits_another_record(@pinned.size) { fail Refusal.full }
 
   @pinned[key] = HeldPin { read_id: @id, key, room: room.take_for_pin(key) }
 

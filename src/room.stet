@@ -1,14 +1,88 @@
-// Decides what the shard has room for in memory.
+// Decides whether the shard's memory is full, and which requests a full shard still accepts.
 //
-// Commits, aborts and sweeps are never refused, yet they can take more memory than they free. So
-// room for that is set aside first, and whatever can be refused has to fit in the rest.
-//
-// The memory in use includes buffers that come and go. So a shard that's found to be full stays
-// full until a version is removed, or until more is free than those buffers can explain.
+// Finishing a prepared version and retiring an old one have to go on, yet they can take more memory
+// than they free. So room for that is set aside first, and what can be refused has to fit in the
+// rest.
 import runtime
 import server/config
-import ./notes { Key }
-import ./state { PageSize, database }
+import server/rules
+import server/saved_state
+import ./notes { Key, VersionId }
+import ./protocol { Write }
+import ./refusal { Refusal }
+import ./state { PageSize, State, database }
+
+// ## What a full shard accepts
+
+// Full shards can only free each other if each will abort the leads that never reached it. Those
+// aborts take memory for good, so the count is saved, or each restart would allow as many again.
+const max_aborts_while_full = 1_000
+
+// Small reads go on when memory is short. Large ones would use up what's left, and then no request
+// could be served, not even one that would make room.
+const max_records_when_full = 20
+
+type Admission =
+  | finishes     // An update that has been prepared must be able to end, however full the shard is.
+  | repeats      // It stores nothing.
+  | fits         // It adds an id while there's room.
+  | spare_abort  // It adds an id though there's no room, as `max_aborts_while_full` of them may.
+  | refused
+
+// `is_new` says that the write would add an id that the shard has never seen.
+table admission(request: Write, is_new: Bool, has_room: Bool) -> Admission {
+  :commit(_) or :commit_based(_) | _     | _     => :finishes
+  :abort(_)                      | false | _     => :finishes
+  :abort(_)                      | true  | true  => :fits
+  :abort(_)                      | true  | false => :spare_abort
+  :prepare(_, _)                 | false | _     => :repeats
+  :prepare(_, _)                 | true  | true  => :fits
+  :prepare(_, _)                 | true  | false => :refused
+}
+
+// Makes a write's change and saves it, unless the shard is too full for that write.
+pub inline fn save_if_admitted<R: Copy + Owned>(
+  request: Write,
+  make_change: fn(edit State) -> R fails Refusal,
+) -> R {
+  has_room = id_it_may_add(request) is not none and has_room_for_new_id()
+  database.change(rules.no_caller(), (state, tx) => {
+    admit(request, has_room, edit state, edit tx)
+    make_change(edit state)
+  })
+}
+
+// The store keeps a reserve of its own, in memory and on disk, which `allow_when_full` may use. A
+// write that `fits` mustn't, or aborts of new ids could use up what commits need on a full disk.
+fn admit(request: Write, has_room: Bool, edit state: State, edit tx: saved_state.Tx) fails Refusal {
+  claim state.differs_only_in_aborts_while_full(old state)
+
+  is_new = id_it_may_add(request) is some(id) and state.status(id) is :unseen
+  match admission(request, is_new, has_room) {
+    :finishes => tx.allow_when_full()
+    :repeats => {}
+    :fits => state.aborts_while_full = 0
+    :spare_abort if state.aborts_while_full < max_aborts_while_full => {
+      state.aborts_while_full += 1
+      tx.allow_when_full()
+    }
+    :spare_abort | :refused => fail Refusal.full
+  }
+}
+
+fn id_it_may_add(request: Write) -> VersionId? {
+  match request {
+    :prepare(key, version) => (key, version.number)
+    :abort(id) => id
+    :commit(_) | :commit_based(_) => none
+  }
+}
+
+pub fn admits_another_record(records_in_read: Size) -> Bool {
+  records_in_read < max_records_when_full or has_room_for_large_read()
+}
+
+// ## Whether it's full
 
 // The store's own limit is too late, since by then the runtime stops any large request.
 const reserve = 3 * notes.max_value_size
@@ -37,7 +111,8 @@ type FreeMemory = too_little | barely_enough | plenty
 
 pub fn Room.new() -> Room { Room {} }
 
-// `held` is how many versions the shard holds.
+// The memory in use includes buffers that come and go. So a shard that's found to be full stays
+// full until it has fewer versions `held`, or until more is free than those buffers can explain.
 fn Room.has_room(edit self, free: FreeMemory, held: Size) -> Bool {
   is_full = match free {
     :too_little => true

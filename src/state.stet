@@ -48,7 +48,7 @@ pub type State {
   next_turn: Turn = 0,
   pub first_start: Moment? = none,  // of a build that keeps times
   aborted_ids: IdTable = store.Table(),
-  aborts_while_full: Int = 0,  // of versions never seen, since there was last room for a new id
+  pub aborts_while_full: Int = 0,  // which room.stet counts
 
   // Earlier builds saved each version in its stage's table. These are emptied at startup.
   old_prepared: IdTable<Version> = store.Table(),
@@ -259,6 +259,10 @@ fn State.age_of(self, prepared: Prepared, now: Moment) -> Int {
 // No other version's status has changed.
 spec fn State.differs_only_in(self, before: State, id: VersionId) -> Bool {
   every other: VersionId { other == id or @status(other) == before.status(other) }
+}
+
+pub spec fn State.differs_only_in_aborts_while_full(self, before: State) -> Bool {
+  identical(self, State { ..before, aborts_while_full: @aborts_while_full })
 }
 
 spec fn State.is_pending(self, id: VersionId) -> Bool { @prepared_ids.row(id) is not none }
@@ -515,25 +519,6 @@ fn State.abort_prepared(edit self, id: VersionId) {
   @prepared_ids.remove(id)
   @versions.remove(id)
   @aborted_ids.put(id, ())
-}
-
-// Full shards can only free each other if each will abort the leads that never reached it. Those
-// aborts take memory for good, so the count is saved, or each restart would allow as many again.
-const max_aborts_while_full = 1_000
-
-pub type NewId = prepared | aborted
-
-// Decides whether a version that was never seen may be prepared or aborted.
-pub fn State.admit(edit self, new_id: NewId, has_room: Bool) fails Refusal {
-  claim identical(self, State { ..old self, aborts_while_full: @aborts_while_full })
-
-  if has_room {
-    @aborts_while_full = 0
-  } else if new_id is :aborted and @aborts_while_full < max_aborts_while_full {
-    @aborts_while_full += 1
-  } else {
-    fail Refusal.full
-  }
 }
 
 pub fn State.prepared_after(self, last: VersionId?, limit: PageSize) -> List<VersionId> {

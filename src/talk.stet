@@ -3,10 +3,9 @@
 import error
 import net
 import server/listener
-import server/rules
 import server/saved_state
 import ./mending
-import ./notes { Key, Version, VersionId }
+import ./notes { Key, Version }
 import ./protocol { Query, Write }
 import ./reads { OpenRead, SharedPins }
 import ./refusal { Refusal }
@@ -123,45 +122,23 @@ fn save(request: Write) -> Text {
 
   match request {
     :prepare(key, version) => {
-      has_room = room.has_room_for_new_id()
-      database.change(rules.no_caller(), (state, _) => {
-        is_new = state.status((key, version.number)) is :unseen
-        if is_new { state.admit(:prepared, has_room) }
-
-        // After the clock is set back, `tx.now` stands still, which would make this age too low.
-        state.prepare(key, version, Clock.now())
-      })
-
+      // After the clock is set back, the store's own time stands still, so this age would be low.
+      room.save_if_admitted(request, state => state.prepare(key, version, Clock.now()))
       protocol.ok_reply
     }
     :commit(id) => {
-      number = database.change(rules.no_caller(), (state, tx) => {
-        tx.allow_when_full()  // An update that every shard has prepared must be able to finish.
-        state.commit(id)
-      })
-
+      number = room.save_if_admitted(request, state => state.commit(id))
       protocol.commit_reply(id.0, number)
     }
-    :commit_based(based) => {
-      outcome = database.change(rules.no_caller(), (state, tx) => {
-        tx.allow_when_full()
-        state.commit_based(based)
-      })
-
-      match outcome {
-        :committed(number) => protocol.commit_reply(based.id.0, number)
-        :changed => protocol.changed_reply
-      }
+    :commit_based(based) => match room.save_if_admitted(
+      request,
+      state => state.commit_based(based),
+    ) {
+      :committed(number) => protocol.commit_reply(based.id.0, number)
+      :changed => protocol.changed_reply
     }
     :abort(id) => {
-      has_room = room.has_room_for_new_id()
-      database.change(rules.no_caller(), (state, tx) => {
-        is_new = state.status(id) is :unseen
-        if is_new { state.admit(:aborted, has_room) }
-        if not (is_new and has_room) { tx.allow_when_full() }  // A rescuer must be able to go on.
-        state.abort(id)
-      })
-
+      room.save_if_admitted(request, state => state.abort(id))
       protocol.ok_reply
     }
   }

@@ -9,7 +9,7 @@ import ./notes { Based, Key, Number, Version, VersionId }
 import ./refusal { Refusal }
 import ./status { Status }
 
-part state/rules
+part state/rules, state/pages, state/retirement
 
 type IdTable<Row: Copy + Owned = ()> = store.Table<VersionId, Row>
 
@@ -392,187 +392,6 @@ fn State.abort_prepared(edit self, id: VersionId) {
   @prepared_ids.remove(id)
   @versions.remove(id)
   @aborted_ids.put(id, ())
-}
-
-pub fn State.prepared_after(self, last: VersionId?, limit: PageSize) -> List<VersionId> {
-  claim is_page(result, @prepared_ids, last, limit)
-
-  ids_after(@prepared_ids, last, limit)
-}
-
-// Like `prepared_after`, for just the versions whose age is `min_age` or more.
-pub fn State.stale_after(
-  self,
-  min_age: Int,
-  now: Moment,
-  last: VersionId?,
-  limit: PageSize,
-) -> List<VersionId> {
-  claim result.size <= limit
-  claim every id in result { @is_stale(id, min_age, now) and follows(id, last) }
-  claim every i in 1..result.size { follows(result[i], result[i - 1]) }
-  claim every id: VersionId {
-    if @is_stale(id, min_age, now) and follows(id, last) {
-      result.has(id) or (result.size == limit and follows(id, result.last()))
-    }
-  }
-
-  var walk = @prepared_ids.all(), page = List<VersionId>()
-  if last is some(id) { walk = walk.after(id) }
-  for row in take walk {
-    invariant page.size < limit
-    invariant every id in page { @is_stale(id, min_age, now) and follows(id, last) }
-    invariant every i in 1..page.size { follows(page[i], page[i - 1]) }
-    invariant every id: VersionId {
-      if _rest.rows_left().get(id) is not none {
-        follows(id, last) and follows(id, page.last())
-      } else {
-        not (@is_stale(id, min_age, now) and follows(id, last)) or page.has(id)
-      }
-    }
-
-    if @age_of(row.value(), now) < min_age { continue }
-    page.push(row.key())
-    if page.size == limit { break }
-  }
-
-  page
-}
-
-spec fn State.is_stale(self, id: VersionId, min_age: Int, now: Moment) -> Bool {
-  @prepared_ids.row(id) is some(prepared) and @age_of(prepared, now) >= min_age
-}
-
-// ## Retiring
-
-pub spec fn State.is_superseded(self, id: VersionId) -> Bool { @superseded_ids.row(id) is not none }
-
-pub fn State.superseded_after(self, last: VersionId?, limit: PageSize) -> List<VersionId> {
-  claim is_page(result, @superseded_ids, last, limit)
-
-  ids_after(@superseded_ids, last, limit)
-}
-
-pub fn State.retire(edit self, ids: [VersionId]) {
-  // Current and prepared versions are never retired, and nor is one that wasn't listed.
-  claim identical(@records, old @records) and identical(@prepared_ids, old @prepared_ids)
-  claim @has_retired(ids, old self)
-
-  // What's retired still counts as committed.
-  claim if (old self).is_valid() {
-    every id: VersionId { @status(id) == (old self).status(id) }
-  }
-
-  for id in ids {
-    if @superseded_ids.has(id) {
-      @superseded_ids.remove(id)
-      @versions.remove(id)
-      @retired_ids.put(id, @next_turn)
-      @next_turn += 1
-    }
-  }
-}
-
-// The listed versions that were superseded are gone, and the rest are as they were.
-spec fn State.has_retired(self, ids: [VersionId], before: State) -> Bool {
-  every id: VersionId {
-    if ids.has(id) and before.is_superseded(id) {
-      @superseded_ids.row(id) is none and @versions.row(id) is none
-    } else {
-      identical(@superseded_ids.row(id), before.superseded_ids.row(id))
-        and identical(@versions.row(id), before.versions.row(id))
-    }
-  }
-}
-
-// ## Forgetting
-
-pub fn State.remembered_count(self) -> Size { @retired_ids.size() }
-
-// Forgets the `count` versions that were retired first.
-pub fn State.forget_oldest(edit self, count: Size) {
-  claim @has_forgotten((old self).retired_first(count), old self)
-
-  ids = @retired_first(count)
-  for at, (key, number) in ids {
-    invariant @has_forgotten(ids[..at], old self)
-
-    @retired_ids.remove((key, number))
-    @forget_below(key, number + 1)
-  }
-}
-
-fn State.retired_first(self, count: Size) -> List<VersionId> {
-  claim result.size <= count
-  claim every id in result { @retired_ids.row(id) is not none }
-  claim every id: VersionId {
-    if @retired_ids.row(id) is some(turn) and not result.has(id) {
-      result.size == count and every first in result { (@retired_ids.row(first) else turn) <= turn }
-    }
-  }
-
-  @retired_ids.all_by(it => it.turn).limit(count).keys()
-}
-
-fn State.forget_below(edit self, key: Key, number: Number) {
-  record = @records.get(key) else panic("only a record that has been committed forgets anything")
-  @records.put(key, Record { ..record, forgotten_below: max(record.forgotten_below, number) })
-}
-
-// Just these versions are no longer remembered. Each record has forgotten the numbers up to the
-// highest of them, and no more than that or what it had already. Nothing else has changed.
-spec fn State.has_forgotten(self, ids: [VersionId], before: State) -> Bool {
-  identical(self, State { ..before, records: @records, retired_ids: @retired_ids })
-    and (every id: VersionId {
-      @retired_ids.row(id) == if ids.has(id) { none } else { before.retired_ids.row(id) }
-    })
-    and (every (key, number) in ids { number < @forgotten_below(key) })
-    and every key: Key {
-      (now, was) = (@forgotten_below(key), before.forgotten_below(key))
-      @records.row(key)?.current == before.records.row(key)?.current
-        and (now == was or (now > was and ids.has((key, now - 1))))
-    }
-}
-
-// ## Paging
-
-pub type PageSize = Int where 1 <= it <= 1 << 30
-
-// Ids are in order of key and then number, and every one follows none.
-spec fn follows(id: VersionId, last: VersionId?) -> Bool {
-  if last is some(earlier) { earlier < id } else { true }
-}
-
-// A page has the table's next ids after `last`, in order. It leaves one out only if it's full and
-// that one follows all of it, so going on from the end of each page misses nothing.
-spec fn is_page<Row: Copy + Owned>(
-  page: [VersionId],
-  ids: IdTable<Row>,
-  last: VersionId?,
-  limit: Int,
-) -> Bool {
-  page.size <= limit
-    and (every id in page { ids.row(id) is not none and follows(id, last) })
-    and (every i in 1..page.size { follows(page[i], page[i - 1]) })
-    and every id: VersionId {
-      if ids.row(id) is not none and follows(id, last) {
-        page.has(id) or (page.size == limit and follows(id, page.last()))
-      } else {
-        true
-      }
-    }
-}
-
-fn ids_after<Row: Copy + Owned>(
-  ids: IdTable<Row>,
-  last: VersionId?,
-  limit: PageSize,
-) -> List<VersionId> {
-  claim is_page(result, ids, last, limit)
-
-  var walk = ids.all()
-  if last is some(id) { walk = walk.after(id) }
-  walk.limit(limit).keys()
 }
 
 // ## Data that earlier builds saved

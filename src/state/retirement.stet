@@ -3,8 +3,6 @@ part of state
 
 // ## Retiring
 
-pub spec fn State.is_superseded(self, id: VersionId) -> Bool { @superseded_ids.row(id) is not none }
-
 pub fn State.retire(edit self, ids: [VersionId]) {
   // Current and prepared versions are never retired, and nor is one that wasn't listed.
   claim identical(@records, old @records) and identical(@prepared_ids, old @prepared_ids)

@@ -105,6 +105,9 @@ pub fn State.held_count(self) -> Size { @versions.size() }
 pub fn State.unsettled_count(self) -> Int { @prepared_ids.size() + @superseded_ids.size() }
 
 pub fn State.status(self, id: VersionId) -> Status {
+  // So a claim about statuses also says which versions are pending.
+  claim (result == :prepared) == @is_pending(id)
+
   if @prepared_ids.has(id) { return :prepared }
   if @versions.has(id) { return :committed }
   if @aborted_ids.has(id) { return :aborted }

@@ -17,17 +17,12 @@ pub fn State.prepare(edit self, key: Key, version: Version, now: Moment) fails R
 
   // Only a version that was never seen is stored, so a repeat doesn't reset an age.
   claim if was == :unseen {
-    @prepared_ids.row((key, version.number)) == Prepared { since: now }
+    @prepared_ids.row(id) == Prepared { since: now }
   } else {
     identical(self, old self)
   }
 
   claim @differs_only_in(old self, id)
-
-  // A new version is pending, and one that has been committed doesn't become so again.
-  claim every any_id: VersionId {
-    @is_pending(any_id) == ((old self).is_pending(any_id) or (any_id == id and was == :unseen))
-  }
 
   // It never replaces another version, or brings back one that was aborted or may have been
   // retired. It's refused for no other reason.
@@ -85,13 +80,13 @@ pub fn State.commit(edit self, id: VersionId) -> Number fails Refusal {
     (if was == :aborted { fails :aborted } else { fails :missing }) and identical(self, old self)
   }
 
-  // The version is no longer pending, and every other that was still is.
+  // A prepared version becomes committed, and no other status changes.
   claim if (old self).is_valid() {
     @status(id) == (if was == :prepared { Status.committed } else { was })
       and @differs_only_in(old self, id)
   }
 
-  claim if (old self).is_valid() { not @is_pending(id) }
+  // Unlike that claim, this one holds even if the state isn't valid.
   claim every other: VersionId {
     other == id or @is_pending(other) == (old self).is_pending(other)
   }
@@ -202,7 +197,6 @@ pub fn State.abort(edit self, id: VersionId) fails Refusal {
 
   // Only a prepared version is dropped, so nothing that a first read has shown is lost.
   claim identical(@records, old @records) and identical(@superseded_ids, old @superseded_ids)
-  claim not @prepared_ids.has(id)
   claim @prepared_ids.differs_only_at(old @prepared_ids, id)
   claim @versions.differs_only_at(old @versions, id)
   claim @fetch(id) == if succeeds { none } else { (old self).fetch(id) }

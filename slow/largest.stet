@@ -3,13 +3,13 @@ import ../test/full_shard_finishing
 import ../test/helpers/shards { start_shard }
 
 fn a_million_records_are_upgraded_with_no_long_silence() {
-  first_build = start_shard(program_variable: "FIRST_PROGRAM")
-  var client = first_build.connect(connections: 100)
+  first_layout = start_shard(program_variable: "FIRST_LAYOUT_PROGRAM")
+  var client = first_layout.connect(connections: 100)
   client.must_confirm(List.filled_by(1_000_000, i => "PREPARE ship/{i}@1 two boxes"))
   client.must_confirm(List.filled_by(1_000_000, i => "COMMIT ship/{i}@1"))
-  first_build.stop()
+  first_layout.stop()
 
-  upgraded = start_shard(folder: first_build.folder, log: :same_as_output)
+  upgraded = start_shard(folder: first_layout.folder, log: :same_as_output)
   first = upgraded.printed.find_where(line => line.text.contains("upgrading"))
   lines = upgraded.printed[(first else panic("it didn't say that it was upgrading"))..]
   for at in 1..lines.size {
@@ -23,7 +23,7 @@ fn a_million_records_are_upgraded_with_no_long_silence() {
   client.must_get_each(List.filled_by(1_000_000, i => "STATUS ship/{i}@1"), "OK committed")
   upgraded.stop()
 
-  later = start_shard(folder: first_build.folder, log: :same_as_output)
+  later = start_shard(folder: first_layout.folder, log: :same_as_output)
   if later.printed.any(line => line.text.contains("upgrading")) { panic("it upgraded again") }
   later.stop()
 }

@@ -1,4 +1,4 @@
-// The versions that this shard stores, and the rules that every change to them has to follow.
+// The versions that this shard stores, and how they're looked up. Its parts change and list them.
 //
 // A version starts out prepared. A commit makes it current, unless its record is already newer.
 // Once a newer one is current, it's superseded, and only then can it be retired. It still counts
@@ -9,27 +9,15 @@ import ./notes { Based, Key, Number, Version, VersionId }
 import ./refusal { Refusal }
 import ./status { Status }
 
-part state/rules, state/writes, state/pages, state/retirement
+part state/layouts, state/rules, state/writes, state/pages, state/retirement
 
 type IdTable<Row: Copy + Owned = ()> = store.Table<VersionId, Row>
 
-// `since` is none if an earlier build prepared the version, since those kept no times.
+// `since` is none if the version was prepared in the second layout.
 data Prepared { since: Moment? }
-
-Prepared is store.Row {
-  version = 2
-  fn upgrade(take _old: ()) -> Prepared { Prepared { since: none } }
-}
 
 // Any number below `forgotten_below` is forgotten, unless it's held or remembered.
 data Record { current: Number, forgotten_below: Number }
-
-// Earlier builds saved just the current number, and kept no trace of what they had retired. Rows
-// are upgraded as they're read, so a full shard needs no room for it.
-Record is store.Row {
-  version = 2
-  fn upgrade(take old: Number) -> Record { Record { current: old, forgotten_below: old } }
-}
 
 // Versions take turns to be retired, and are forgotten in the same order.
 type Turn = Int
@@ -48,27 +36,20 @@ pub type State {
   superseded_ids: IdTable = store.Table(),
   retired_ids: store.Table<VersionId, Turn, store.InMemory, ByTurn> = store.Table(),
   next_turn: Turn = 0,
-  pub first_start: Moment? = none,  // of a build that keeps times
+  pub first_start: Moment? = none,  // in the third layout or a later one
   aborted_ids: IdTable = store.Table(),
   pub aborts_while_full: Int = 0,  // which room.stet counts
 
-  // Earlier builds saved each version in its stage's table. These are emptied at startup.
-  old_prepared: IdTable<Version> = store.Table(),
-  old_current: store.Table<Key, Version> = store.Table(),
-}
-
-pub State is store.Tables {
-  records as "current_numbers"
-  old_prepared as "prepared"
-  old_current as "current"
-  removed = ["superseded"]  // No read is open at startup, so none of those versions is needed.
+  // These are empty once the shard listens.
+  first_layout_prepared: IdTable<Version> = store.Table(),
+  first_layout_current: store.Table<Key, Version> = store.Table(),
 }
 
 pub const database = saved_state.Database<State>.new()
 
 pub fn State.new() -> State { State {} }
 
-// ## Reading
+// ## Lookups
 
 fn State.current_number(self, key: Key) -> Number { @records.get(key)?.current else 0 }
 fn State.forgotten_below(self, key: Key) -> Number { @records.get(key)?.forgotten_below else 0 }
@@ -137,65 +118,4 @@ pub spec fn State.is_superseded(self, id: VersionId) -> Bool { @superseded_ids.r
 
 pub spec fn State.differs_only_in_aborts_while_full(self, before: State) -> Bool {
   identical(self, State { ..before, aborts_while_full: @aborts_while_full })
-}
-
-// ## Data that earlier builds saved
-
-pub fn State.old_version_count(self) -> Int { @old_prepared.size() + @old_current.size() }
-
-// Moves up to `count` of them, but stops once it has moved `max_bytes` of values and notes.
-pub fn State.move_old_versions(edit self, count: Size, max_bytes: Int, first_start: Moment)
-    fails Refusal {
-  claim if succeeds { @has_only_gained(old self) }
-
-  var bytes = 0
-  for _ in 0..count {
-    version = @move_old_version(first_start) else return
-    bytes += version.value.size + version.others.sum(key => key.size)
-    if bytes >= max_bytes { return }
-  }
-}
-
-fn State.move_old_version(edit self, first_start: Moment) -> Version? fails Refusal {
-  claim if succeeds { @has_only_gained(old self) }
-
-  if @old_prepared.all().limit(1).to_list().first() is some((id, version)) {
-    @old_prepared.remove(id)
-    @prepare(id.0, version, first_start)
-    return version
-  }
-
-  (key, version) = try @old_current.all().limit(1).to_list().first()
-  @old_current.remove(key)
-  @prepare(key, version, first_start)
-  @forget_below(key, @commit((key, version.number)))
-  version
-}
-
-// What any run of moves keeps to, which is enough for the store's rules.
-spec fn State.has_only_gained(self, before: State) -> Bool {
-  identical(@aborted_ids, before.aborted_ids)
-    and (every id: VersionId {
-      identical(@versions.row(id), before.versions.row(id))
-        or (before.versions.row(id) is none and @versions.row(id)?.number == id.1)
-    })
-    and (every id: VersionId {
-      (key, number) = id
-      if before.superseded_ids.row(id) is none {
-        @superseded_ids.row(id) is none or number < @current_number(key)
-      } else {
-        @superseded_ids.row(id) is not none
-      }
-    })
-    and (every key: Key {
-      if before.records.row(key) is some(was) {
-        @records.row(key) is some(now)
-          and now.current >= was.current
-          and now.forgotten_below >= was.forgotten_below
-          and (now.current == was.current or @superseded_ids.row((key, was.current)) is not none)
-      } else {
-        @records.row(key)?.current != 0
-      }
-    })
-    and (not before.is_valid() or (@is_valid() and @keeps_word_of(before)))
 }

@@ -130,12 +130,12 @@ fn save(request: Write) -> Text {
       number = room.save_if_admitted(request, state => state.commit(id))
       protocol.commit_reply(id.0, number)
     }
-    :commit_based(based) => match room.save_if_admitted(
-      request,
-      state => state.commit_based(based),
-    ) {
-      :committed(number) => protocol.commit_reply(based.id.0, number)
-      :changed => protocol.changed_reply
+    :commit_based(based) => {
+      outcome = room.save_if_admitted(request, state => state.commit_based(based))
+      match outcome {
+        :committed(number) => protocol.commit_reply(based.id.0, number)
+        :changed => protocol.changed_reply
+      }
     }
     :abort(id) => {
       room.save_if_admitted(request, state => state.abort(id))

@@ -24,33 +24,26 @@
 
 ## Other rules
 - A shard trusts the numbers that writers choose, and the notes that a reader brings.
+- A request may end in CR LF, and its numbers may have leading zeros. A reply has neither.
+- A request that's cut off before its newline gets no reply and changes nothing.
+- PENDING and STALE list ids in order of key and then number, and can go on from one that isn't there.
 - A repeated prepare must give its names in the same order, or it gets `ERR conflict`.
 - PREPARE and COMMIT of an aborted version get `ERR aborted`, even if its record is newer.
 - A prepare of a retired version that's still remembered gets `OK` and stores nothing, whatever its
   note and value are, since there's nothing left to compare them with.
 - The versions that one sweep retires count as retired in order of key and then number.
-- Raising `--remember` brings back nothing that was forgotten. After it's lowered, a shard forgets
-  about a million versions every six seconds. It retires and forgets more slowly with less than about
-  300 MiB free.
 - With no base, a commit of a forgotten id gets `OK` with the current id, even if that version never
   arrived.
 - A base that's malformed, or isn't below its version's number, gets `ERR bad` whatever that version's
   status is.
 - A prepared version is kept even after its record has moved past it.
-- FETCH, CHECK, PENDING, STALE and STATUS don't need an open read.
 - A second GET of a record in one read gives the newest committed version, which may have changed.
-- Records can't be deleted.
-- All versions are held in memory as well as on disk. Once about 70% of memory is in use or set
-  aside, a prepare of a version that was never seen gets `ERR full`, and just above that so does a
-  read's 21st record. Commits, repeated prepares and smaller reads go on, and so do aborts, within
-  README.md's limit.
 - Each version that's prepared or superseded has 160 bytes set aside, up to 14% of memory in all.
-- A shard takes a connection for each 1.5 MiB of memory, so 42 at 64M. Any more get `ERR busy`.
 - A shard whose memory is full stays full until a version is aborted or retired, or 2 MiB comes free
   in another way, as when reads close.
 - A CHECK or a PREPARE that doesn't fit in memory loses its connection.
-- On a full disk, commits and aborts may get `ERR full` too, even in place of `ERR changed`. The
-  version can still be fetched.
+- On a full disk, a commit with a wrong base may get `ERR full` in place of `ERR changed`. Its version
+  can still be fetched.
 - A connection whose first line could be a browser's gets `ERR unknown`. So to prepare the value
   `HTTP/1.1` for a key that begins with `/`, send any other request first.
 - A connection is closed after ten minutes of silence, if one request takes a minute to arrive, or if

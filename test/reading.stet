@@ -1,4 +1,4 @@
-// Readers race writers on three shards, and each update changes all three.
+// Readers mend what they gather from several shards, even while writers change all of it.
 import tasks
 import ./helpers/clients { Client }
 import ./helpers/shards { Shard, start_shard }
@@ -40,4 +40,27 @@ fn readers_never_see_half_an_update() {
   for shard in shards { shard.stop() }
 }
 
-fn main() { readers_never_see_half_an_update() }
+fn the_example_in_the_readme_mends_a_read() {
+  shards = List.filled_by(2, _ => start_shard())
+  var a = shards[0].connect(), b = shards[1].connect()
+  a.must_get("PREPARE boxes@5+header three boxes", "OK")
+  b.must_get("PREPARE header@5+boxes 30 doses", "OK")
+  a.must_get("COMMIT boxes@5", "OK boxes@5")
+
+  a.must_get("OPEN", "OK")
+  b.must_get("OPEN", "OK")
+  a.must_get("GET boxes", "OK boxes@5+header three boxes")
+  b.must_get("GET header", "OK header@0")
+  a.must_get("CHECK boxes@5+header header@0", "OK torn header@5")
+
+  b.must_get("FETCH header@5", "OK header@5+boxes 30 doses")
+  a.must_get("CHECK boxes@5+header header@5+boxes", "OK whole")
+  a.must_get("CLOSE", "OK")
+  b.must_get("CLOSE", "OK")
+  for shard in shards { shard.stop() }
+}
+
+fn main() {
+  the_example_in_the_readme_mends_a_read()
+  readers_never_see_half_an_update()
+}

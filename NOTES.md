@@ -38,7 +38,8 @@
   status is.
 - A prepared version is kept even after its record has moved past it.
 - A second GET of a record in one read gives the newest committed version, which may have changed.
-- Each version that's prepared or superseded has 160 bytes set aside, up to 14% of memory in all.
+- Each version that's prepared, or replaced but not yet retired, has 160 bytes set aside, up to 14% of
+  memory in all.
 - A shard whose memory is full stays full until a version is aborted or retired, or 2 MiB comes free
   in another way, as when reads close.
 - A CHECK or a PREPARE that doesn't fit in memory loses its connection.

@@ -32,8 +32,6 @@
 - A prepare of a retired version that's still remembered gets `OK` and stores nothing, whatever its
   note and value are, since there's nothing left to compare them with.
 - The versions that one sweep retires count as retired in order of key and then number.
-- With no base, a commit of a forgotten id gets `OK` with the current id, even if that version never
-  arrived.
 - A base that's malformed, or isn't below its version's number, gets `ERR bad` whatever that version's
   status is.
 - A prepared version is kept even after its record has moved past it.
